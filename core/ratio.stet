@@ -1,0 +1,154 @@
+// Exact fractions of any size.
+//
+// Nested speeds multiply their denominators together, so no fixed width is enough. Most numbers
+// still fit in two Ints, and those are worked on without allocating.
+
+import big { Integer }
+
+// A fraction in lowest terms. It's `large` only if it doesn't fit `small`, so each number has one
+// form and `==` compares values.
+pub type Ratio { form: Form }
+
+type Form = small(Term, Divisor) | large(Frozen<Wide>)
+
+// This leaves out the lowest Int, so that every term can be negated.
+type Term = Int where it > Int.min_value()
+pub type Divisor = Int where it >= 1
+data Wide { top: Integer, bottom: Integer } where not bottom.negative and not bottom.is_zero()
+
+pub Ratio is Equal
+
+pub fn Ratio.whole(n: Int) -> Ratio { reduced(n, 1) }
+
+pub fn Ratio.of(top: Int, bottom: Divisor) -> Ratio { reduced(top, bottom) }
+
+pub fn Ratio.add(self, other: Ratio) -> Ratio {
+  if @form is :small(a, b) and other.form is :small(c, d) {
+    if b == d { return reduced(i128(a) + c, b) }
+    return reduced(i128(a) * d + i128(c) * b, i128(b) * d)
+  }
+
+  x = @wide()
+  y = other.wide()
+  reduced_wide(x.top.mul(y.bottom).add(y.top.mul(x.bottom)), x.bottom.mul(y.bottom))
+}
+
+pub fn Ratio.sub(self, other: Ratio) -> Ratio { @add(other.negated()) }
+
+pub fn Ratio.mul(self, other: Ratio) -> Ratio {
+  if @form is :small(a, b) and other.form is :small(c, d) {
+    return reduced(i128(a) * c, i128(b) * d)
+  }
+
+  x = @wide()
+  y = other.wide()
+  reduced_wide(x.top.mul(y.top), x.bottom.mul(y.bottom))
+}
+
+// Only speeds are divided by, so the divisor is never negative.
+pub fn Ratio.div(self, other: Ratio) -> Ratio {
+  require other.sign() > 0
+
+  @mul(other.inverted())
+}
+
+// Returns -1, 0 or 1, as this number is less than, equal to or greater than the other.
+pub fn Ratio.compare(self, other: Ratio) -> Int {
+  if @form is :small(a, b) and other.form is :small(c, d) {
+    return Int((i128(a) * d - i128(c) * b).sign())
+  }
+
+  x = @wide()
+  y = other.wide()
+  x.top.mul(y.bottom).compare(y.top.mul(x.bottom))
+}
+
+pub fn Ratio.sign(self) -> Int {
+  match @form {
+    :small(top, _) => top.sign()
+    :large(wide) => wide.top.sign()
+  }
+}
+
+// Returns none if the rounded number doesn't fit in an Int.
+pub fn Ratio.to_int(self, rounding: Round) -> Int? {
+  wide = @wide()
+  rounded = wide.top.div_rounded(wide.bottom, rounding) else panic("a denominator isn't zero")
+  rounded.to_int()
+}
+
+// Returns the nearest float, or none if that would be infinite.
+pub fn Ratio.to_float(self) -> F64? {
+  wide = @wide()
+  wide.top.divide_to_float(wide.bottom)
+}
+
+Ratio is Shown {
+  fn text(self) -> Text {
+    wide = @wide()
+    if wide.bottom.to_int() == 1 { "{wide.top}" } else { "{wide.top}/{wide.bottom}" }
+  }
+}
+
+fn Ratio.negated(self) -> Ratio {
+  match @form {
+    :small(top, bottom) => Ratio { form: :small(-top, bottom) }
+    :large(wide) => packed(Wide { top: wide.top.neg(), bottom: wide.bottom })
+  }
+}
+
+fn Ratio.inverted(self) -> Ratio {
+  require @sign() > 0
+
+  match @form {
+    :small(top, bottom) => Ratio { form: :small(bottom, top) }
+    :large(wide) => packed(Wide { top: wide.bottom, bottom: wide.top })
+  }
+}
+
+fn Ratio.wide(self) -> Frozen<Wide> {
+  match @form {
+    :small(top, bottom) =>
+      Frozen.of(Wide { top: Integer.from_int(top), bottom: Integer.from_int(bottom) })
+    :large(wide) => wide
+  }
+}
+
+// Puts a fraction in lowest terms.
+fn reduced(top: i128, bottom: i128) -> Ratio {
+  require bottom >= 1
+
+  if bottom <= Int.max_value() {
+    common = if bottom == 1 { 1 } else { Int(bottom).gcd(Int(top % bottom)) }
+    least = top / common
+    if Int.min_value() < least <= Int.max_value() {
+      return Ratio { form: :small(Int(least), Int(bottom) / common) }
+    }
+  }
+
+  reduced_wide(Integer.from_i128(top), Integer.from_i128(bottom))
+}
+
+fn reduced_wide(top: Integer, bottom: Integer) -> Ratio {
+  require bottom.sign() > 0
+
+  common = top.magnitude.gcd(bottom.magnitude).to_integer()
+  packed(Wide { top: divide_exactly(top, common), bottom: divide_exactly(bottom, common) })
+}
+
+fn divide_exactly(number: Integer, factor: Integer) -> Integer {
+  division = number.div_rem_floor(factor) else panic("a greatest common divisor isn't zero")
+  if not division.remainder.is_zero() { panic("a greatest common divisor leaves no remainder") }
+  division.quotient
+}
+
+// Chooses the form for a fraction that's already in lowest terms.
+fn packed(take wide: Wide) -> Ratio {
+  if wide.top.to_int() is some(top)
+      and top > Int.min_value()
+      and wide.bottom.to_int() is some(bottom) {
+    return Ratio { form: :small(top, bottom) }
+  }
+
+  Ratio { form: :large(Frozen.of(wide)) }
+}
