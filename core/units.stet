@@ -1,0 +1,75 @@
+// The exact numbers that callers pass and get back: times and speeds.
+
+import ./ratio { Divisor, Ratio }
+
+// An exact length of time, or a clock's reading, which is the length of time since it read zero.
+//
+// It counts microseconds, as a Duration does, so that most times are whole numbers.
+pub type Time { internal micros: Ratio }
+
+pub Time is Equal
+
+// What can be given as a time: a Time, or a Duration such as `250ms`.
+pub trait AsTime { as_time(self) -> Time }
+
+pub Time is AsTime {
+  fn as_time(self) -> Time { self }
+}
+
+pub Duration is AsTime {
+  fn as_time(self) -> Time { Time.of(self) }
+}
+
+const second = Ratio.whole(1s.micros())
+
+pub fn Time.of(duration: Duration) -> Time { Time { micros: Ratio.whole(duration.micros()) } }
+
+// Returns a fraction of seconds. One frame of NTSC video is `Time.seconds(1001, 30_000)`.
+pub fn Time.seconds(numerator: Int, denominator: Divisor = 1) -> Time {
+  Time { micros: Ratio.of(numerator, denominator).mul(second) }
+}
+
+pub fn Time.add(self, other: any AsTime) -> Time {
+  Time { micros: @micros.add(other.as_time().micros) }
+}
+
+pub fn Time.sub(self, other: any AsTime) -> Time {
+  Time { micros: @micros.sub(other.as_time().micros) }
+}
+
+pub fn Time.times(self, count: Int) -> Time { Time { micros: @micros.mul(Ratio.whole(count)) } }
+
+// Returns -1, 0 or 1, as this time is less than, equal to or greater than the other.
+pub fn Time.compare(self, other: any AsTime) -> Int { @micros.compare(other.as_time().micros) }
+
+// Rounds to whole microseconds. Returns none if the result is outside a Duration's range.
+pub fn Time.to_duration(self, rounding: Round) -> Duration? {
+  Duration.checked_from_micros(try @micros.to_int(rounding))
+}
+
+// Returns the nearest float, for drawing or animating, or none if that would be infinite.
+pub fn Time.float_seconds(self) -> F64? { @micros.div(second).to_float() }
+
+// A time is shown exactly: as a Duration if it is one, and otherwise as a fraction, such as `1/3s`.
+pub Time is Shown {
+  fn text(self) -> Text {
+    if @to_duration(:floor) is some(duration) and Time.of(duration) == self { return "{duration}" }
+    "{@micros.div(second)}s"
+  }
+}
+
+// How fast a clock runs, as a ratio of its parent's pace.
+pub type Speed { internal ratio: Ratio } where ratio.sign() >= 0
+
+pub Speed is Equal
+
+pub type Numerator = Int where it >= 0
+
+// `Speed.of(1, 4)` is slow motion, and `Speed.of(2)` is twice as fast as the parent.
+pub fn Speed.of(numerator: Numerator, denominator: Divisor = 1) -> Speed {
+  Speed { ratio: Ratio.of(numerator, denominator) }
+}
+
+pub Speed is Shown {
+  fn text(self) -> Text { "{@ratio}" }
+}
