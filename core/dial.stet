@@ -1,0 +1,33 @@
+// How one clock's reading follows its parent's.
+
+import ./ratio { Ratio }
+import ./units { Speed, Time }
+
+// The clock reads `offset + rate * parent's reading`. Nothing here changes as time passes, so there
+// is nothing in which an error could build up.
+pub type Dial { offset: Ratio, pub readonly speed: Speed, pub readonly is_paused: Bool }
+
+// Returns the dial that shows `reading` when its parent reads `parent`. Every change to a clock
+// makes a new dial from the clock's present reading, which is why that reading never jumps.
+pub fn Dial.new(reading: Time, parent: Time, speed: Speed, is_paused: Bool) -> Dial {
+  offset = if is_paused {
+    reading.micros
+  } else {
+    reading.micros.sub(speed.ratio.mul(parent.micros))
+  }
+
+  Dial { offset, speed, is_paused }
+}
+
+// Whether the clock moves when its parent does.
+pub fn Dial.is_running(self) -> Bool { not @is_paused and @speed.ratio.sign() > 0 }
+
+pub fn Dial.reading_at(self, parent: Time) -> Time {
+  Time { micros: if @is_paused { @offset } else { @offset.add(@speed.ratio.mul(parent.micros)) } }
+}
+
+// Returns what the parent reads when this clock gets to `reading`, or none if it isn't running.
+pub fn Dial.parent_at(self, reading: Time) -> Time? {
+  if not @is_running() { return none }
+  Time { micros: reading.micros.sub(@offset).div(@speed.ratio) }
+}
