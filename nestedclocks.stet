@@ -1,10 +1,15 @@
 // A tree of clocks that can each pause or run at a fractional speed, with timers on any clock
 // released in the order of their exact real due times.
+//
+// Each clock has a queue of deadlines, in its own time: one for each of its timers, and one for the
+// first timer beneath each running child. So the real clock's queue begins with the next timer of
+// all, and a change to a clock only touches the queues above it, however much is beneath it.
 
 pub module
 
 import idmap { Groups, Id, IdMap }
 import ./core/dial { Dial }
+import ./core/queue { Deadline, Queue, Ticket }
 import ./core/ratio
 import ./core/units
 
@@ -19,6 +24,21 @@ pub type ClockId { id: Id<Node> }
 
 pub ClockId is Equal
 
+// Refers to a timer. Use it only with the timeline that it came from, or a later copy of that.
+pub type TimerId { serial: Int }
+
+pub TimerId is Equal
+
+// A timer that has been released.
+pub data Due<Item> {
+  item: Item,
+  timer: TimerId,
+  clock: ClockId,
+  // What its clock read, and the real time, at the instant that it was due.
+  reading: Time,
+  real_time: Time,
+}
+
 // Why a call was refused. A call that's refused changes nothing.
 pub type Problem = no_such_clock | in_the_past
 
@@ -31,19 +51,27 @@ pub Problem is Shown {
   }
 }
 
-type Node { dial: Dial }
+// `ticket` is for this clock's deadline in its parent's queue, if it has one there.
+type Node { dial: Dial, queue: Queue = Queue(), ticket: Ticket? = none }
 
-// A tree of clocks. Time passes only when the caller advances it.
-pub type Timeline {
+// `ticket` is for this timer's deadline in its clock's queue.
+type Timer<Item> { item: Item, clock: Id<Node>, ticket: Ticket }
+
+// A tree of clocks, with timers that each hold an Item. Time passes only when the caller advances
+// it.
+pub type Timeline<Item: Owned> {
   // The real time that has passed since the timeline was made.
   pub readonly now: Time,
   // The clock at the top of the tree, which always reads `now`.
   pub readonly real_clock: ClockId,
   clocks: IdMap<Node>,
   children: Groups<Node, Node>,
+  // The timers that are waiting, by serial number. A number is never used twice.
+  timers: Map<Int, Timer<Item>> = Map(),
+  next_serial: Int = 0,
 }
 
-pub fn Timeline.new() -> Timeline {
+pub fn Timeline.new() -> Timeline<Item> {
   now = Time.of(0s)
   var clocks = IdMap<Node>.new()
   id = clocks.add(Node { dial: Dial(now, now, Speed.of(1), is_paused: false) })
@@ -75,11 +103,105 @@ pub fn Timeline.speed(self, clock: ClockId) -> Speed fails Problem {
   @clocks.at(@find(clock)).dial.speed
 }
 
-// Lets real time pass.
-pub fn Timeline.advance(edit self, elapsed: any AsTime) fails Problem {
+// Sets a timer for when `delay` has passed on this clock.
+pub fn Timeline.set_timer(edit self, clock: ClockId, delay: any AsTime, take item: Item) -> TimerId
+    fails Problem {
+  due = @reading(clock).add(delay)
+  if delay.as_time().compare(0s) < 0 { fail Problem.in_the_past }
+  @add_timer(clock.id, due, item)
+}
+
+// Sets a timer for when this clock reads `reading`.
+pub fn Timeline.set_timer_at(
+  edit self,
+  clock: ClockId,
+  reading: any AsTime,
+  take item: Item,
+) -> TimerId fails Problem {
+  if @reading(clock).compare(reading) > 0 { fail Problem.in_the_past }
+  @add_timer(clock.id, reading.as_time(), item)
+}
+
+// Returns the real time at which the next timer is due, or none if no running clock has a timer.
+pub fn Timeline.next_due(self) -> Time? { @clocks.at(@real_clock.id).queue.first()?.due }
+
+// Lets real time pass, and returns the timers that came due, in order. To change anything at the
+// instant that a timer is due, use `release_next`.
+pub fn Timeline.advance(edit self, elapsed: any AsTime) -> List<Due<Item>> fails Problem {
   until = @now.add(elapsed)
-  if until.compare(@now) < 0 { fail Problem.in_the_past }
-  @now = until
+  var released = List<Due<Item>>()
+  while @release_next(until) is some(due) { released.push(due) }
+  released
+}
+
+// Lets real time pass until the next timer is due, and returns that timer. If none is due by the
+// real time `until`, it stops there and returns none.
+pub fn Timeline.release_next(edit self, until: any AsTime) -> Due<Item>? fails Problem {
+  if @now.compare(until) > 0 { fail Problem.in_the_past }
+  if @clocks.at(@real_clock.id).queue.first() is some(first) and first.due.compare(until) <= 0 {
+    @now = first.due
+    return @release(first.serial)
+  }
+
+  @now = until.as_time()
+  none
+}
+
+fn Timeline.add_timer(edit self, clock: Id<Node>, take due: Time, take item: Item) -> TimerId {
+  serial = @next_serial
+  @next_serial += 1
+  ticket = @clocks.at(clock).queue.add(Deadline { due, serial })
+  @timers[serial] = Timer { item, clock, ticket }
+  @update_above(clock)
+  TimerId { serial }
+}
+
+fn Timeline.release(edit self, serial: Int) -> Due<Item> {
+  Timer { item, clock, ticket } =
+    @timers.swap_remove(serial) else panic("a queued timer is waiting")
+  deadline = @clocks.at(clock).queue.remove(ticket)
+  @update_above(clock)
+  Due {
+    item,
+    timer: TimerId { serial },
+    clock: ClockId { id: clock },
+    reading: deadline.due,
+    real_time: @now,
+  }
+}
+
+// Brings the queues above a clock up to date, after a change to its dial or its queue.
+fn Timeline.update_above(edit self, start: Id<Node>) {
+  var id = start
+  while @children.owner_of(id) is some(parent) {
+    deadline = @clocks.at(id).deadline_for_parent()
+    ticket = @clocks.at(id).ticket
+    edit queue = @clocks.at(parent).queue
+    match (ticket, deadline) {
+      (none, none) => return
+      (none, some(added)) => {
+        new_ticket = queue.add(added)
+        @clocks.at(id).ticket = new_ticket
+      }
+      (some(held), some(changed)) => {
+        if queue.get(held) == changed { return }
+        queue.change(held, changed)
+      }
+      (some(held), none) => {
+        _ = queue.remove(held)
+        @clocks.at(id).ticket = none
+      }
+    }
+
+    id = parent
+  }
+}
+
+// Returns the first deadline at or beneath this clock, in its parent's time. A clock that isn't
+// running has none, which is how it holds back every timer beneath it.
+fn Node.deadline_for_parent(self) -> Deadline? {
+  first = try @queue.first()
+  Deadline { due: try @dial.parent_at(first.due), serial: first.serial }
 }
 
 fn Timeline.find(self, clock: ClockId) -> Id<Node> {
