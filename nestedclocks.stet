@@ -40,13 +40,14 @@ pub data Due<Item> {
 }
 
 // Why a call was refused. A call that's refused changes nothing.
-pub type Problem = no_such_clock | in_the_past
+pub type Problem = no_such_clock | in_the_past | real_clock_is_fixed
 
 pub Problem is Shown {
   fn text(self) -> Text {
     match self {
       :no_such_clock => "that clock isn't in the timeline"
       :in_the_past => "that time has already passed"
+      :real_clock_is_fixed => "the real clock can't be changed"
     }
   }
 }
@@ -103,6 +104,32 @@ pub fn Timeline.speed(self, clock: ClockId) -> Speed fails Problem {
   @clocks.at(@find(clock)).dial.speed
 }
 
+// Whether this clock itself has been paused. See also `is_running`.
+pub fn Timeline.is_paused(self, clock: ClockId) -> Bool fails Problem {
+  @clocks.at(@find(clock)).dial.is_paused
+}
+
+// Whether the clock moves with real time: neither it nor any clock above it is paused or at
+// speed 0.
+pub fn Timeline.is_running(self, clock: ClockId) -> Bool fails Problem {
+  @path_up(@find(clock)).all(id => @clocks.at(id).dial.is_running())
+}
+
+// Stops a clock and everything beneath it. Pauses aren't counted, so one `resume` undoes them all.
+pub fn Timeline.pause(edit self, clock: ClockId) fails Problem {
+  @set_pace(clock, @speed(clock), is_paused: true)
+}
+
+// Undoes this clock's own pause. A clock beneath it that was paused itself stays paused.
+pub fn Timeline.resume(edit self, clock: ClockId) fails Problem {
+  @set_pace(clock, @speed(clock), is_paused: false)
+}
+
+// Changes a clock's speed from now on. If it's paused, it stays paused.
+pub fn Timeline.set_speed(edit self, clock: ClockId, speed: Speed) fails Problem {
+  @set_pace(clock, speed, @is_paused(clock))
+}
+
 // Sets a timer for when `delay` has passed on this clock.
 pub fn Timeline.set_timer(edit self, clock: ClockId, delay: any AsTime, take item: Item) -> TimerId
     fails Problem {
@@ -145,6 +172,14 @@ pub fn Timeline.release_next(edit self, until: any AsTime) -> Due<Item>? fails P
 
   @now = until.as_time()
   none
+}
+
+fn Timeline.set_pace(edit self, clock: ClockId, speed: Speed, is_paused: Bool) fails Problem {
+  parent = @parent(clock) else fail Problem.real_clock_is_fixed
+  parent_reading = @reading(parent)
+  edit node = @clocks.at(clock.id)
+  node.dial = Dial(node.dial.reading_at(parent_reading), parent_reading, speed, is_paused)
+  @update_above(clock.id)
 }
 
 fn Timeline.add_timer(edit self, clock: Id<Node>, take due: Time, take item: Item) -> TimerId {
