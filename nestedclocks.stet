@@ -40,7 +40,7 @@ pub data Due<Item> {
 }
 
 // Why a call was refused. A call that's refused changes nothing.
-pub type Problem = no_such_clock | in_the_past | real_clock_is_fixed
+pub type Problem = no_such_clock | in_the_past | real_clock_is_fixed | beneath_itself
 
 pub Problem is Shown {
   fn text(self) -> Text {
@@ -48,6 +48,7 @@ pub Problem is Shown {
       :no_such_clock => "that clock isn't in the timeline"
       :in_the_past => "that time has already passed"
       :real_clock_is_fixed => "the real clock can't be changed"
+      :beneath_itself => "a clock can't be moved beneath itself"
     }
   }
 }
@@ -130,6 +131,18 @@ pub fn Timeline.set_speed(edit self, clock: ClockId, speed: Speed) fails Problem
   @set_pace(clock, speed, @is_paused(clock))
 }
 
+// Moves a clock, with its timers and all that's beneath it. It keeps its reading, its pause and its
+// speed, which is now a ratio of the new parent's pace.
+pub fn Timeline.set_parent(edit self, clock: ClockId, parent: ClockId) fails Problem {
+  if clock == @real_clock { fail Problem.real_clock_is_fixed }
+  if @path_up(@find(parent)).has(clock.id) { fail Problem.beneath_itself }
+  dial = Dial(@reading(clock), @reading(parent), @speed(clock), @is_paused(clock))
+  @detach(clock.id)
+  @clocks.at(clock.id).dial = dial
+  @children.put(parent.id, clock.id)
+  @update_above(clock.id)
+}
+
 // Sets a timer for when `delay` has passed on this clock.
 pub fn Timeline.set_timer(edit self, clock: ClockId, delay: any AsTime, take item: Item) -> TimerId
     fails Problem {
@@ -180,6 +193,14 @@ fn Timeline.set_pace(edit self, clock: ClockId, speed: Speed, is_paused: Bool) f
   edit node = @clocks.at(clock.id)
   node.dial = Dial(node.dial.reading_at(parent_reading), parent_reading, speed, is_paused)
   @update_above(clock.id)
+}
+
+// Takes a clock out of the tree, and its deadline out of the queues above it.
+fn Timeline.detach(edit self, id: Id<Node>) {
+  parent = @children.remove_member(id) else panic("only the real clock has no parent")
+  ticket = @clocks.at(id).ticket.take() else return
+  _ = @clocks.at(parent).queue.remove(ticket)
+  @update_above(parent)
 }
 
 fn Timeline.add_timer(edit self, clock: Id<Node>, take due: Time, take item: Item) -> TimerId {
