@@ -89,11 +89,7 @@ pub fn Timeline.add_clock(edit self, parent: ClockId, speed: Speed = Speed.of(1)
   ClockId { id }
 }
 
-pub fn Timeline.reading(self, clock: ClockId) -> Time fails Problem {
-  var reading = @now
-  for id in reverse @path_up(@find(clock)) { reading = @clocks.at(id).dial.reading_at(reading) }
-  reading
-}
+pub fn Timeline.reading(self, clock: ClockId) -> Time fails Problem { @reading_of(@find(clock)) }
 
 // Returns none for the real clock.
 pub fn Timeline.parent(self, clock: ClockId) -> ClockId? fails Problem {
@@ -143,6 +139,26 @@ pub fn Timeline.set_parent(edit self, clock: ClockId, parent: ClockId) fails Pro
   @update_above(clock.id)
 }
 
+// Removes a clock and all that's beneath it. Returns the items of the timers that were waiting
+// there, in the order they were set.
+pub fn Timeline.remove_clock(edit self, clock: ClockId) -> List<Item> fails Problem {
+  if clock == @real_clock { fail Problem.real_clock_is_fixed }
+  @detach(@find(clock))
+
+  var doomed: List<Id<Node>> = [clock.id], serials = List<Int>()
+  while doomed.pop() is some(id) {
+    doomed.append(@children.remove_owner(id))
+    node = @clocks.remove(id) else panic("a clock in the tree exists")
+    for entry in node.queue.entries {
+      // The other entries are there for its children, which list their own timers.
+      if @timers.get(entry.deadline.serial)?.clock == id { serials.push(entry.deadline.serial) }
+    }
+  }
+
+  serials.sort()
+  serials.map(serial => @take_timer(serial).item)
+}
+
 // Sets a timer for when `delay` has passed on this clock.
 pub fn Timeline.set_timer(edit self, clock: ClockId, delay: any AsTime, take item: Item) -> TimerId
     fails Problem {
@@ -160,6 +176,18 @@ pub fn Timeline.set_timer_at(
 ) -> TimerId fails Problem {
   if @reading(clock).compare(reading) > 0 { fail Problem.in_the_past }
   @add_timer(clock.id, reading.as_time(), item)
+}
+
+// Cancels a timer and returns its item, or returns none if it's no longer waiting.
+pub fn Timeline.cancel(edit self, timer: TimerId) -> Item? {
+  if not @timers.has(timer.serial) { return none }
+  @release(timer.serial).item
+}
+
+// Returns how much more has to pass on a timer's own clock, or none if it's no longer waiting.
+pub fn Timeline.time_left(self, timer: TimerId) -> Time? {
+  waiting = try @timers.get(timer.serial)
+  @clocks.at(waiting.clock).queue.get(waiting.ticket).due.sub(@reading_of(waiting.clock))
 }
 
 // Returns the real time at which the next timer is due, or none if no running clock has a timer.
@@ -213,8 +241,7 @@ fn Timeline.add_timer(edit self, clock: Id<Node>, take due: Time, take item: Ite
 }
 
 fn Timeline.release(edit self, serial: Int) -> Due<Item> {
-  Timer { item, clock, ticket } =
-    @timers.swap_remove(serial) else panic("a queued timer is waiting")
+  Timer { item, clock, ticket } = @take_timer(serial)
   deadline = @clocks.at(clock).queue.remove(ticket)
   @update_above(clock)
   Due {
@@ -224,6 +251,10 @@ fn Timeline.release(edit self, serial: Int) -> Due<Item> {
     reading: deadline.due,
     real_time: @now,
   }
+}
+
+fn Timeline.take_timer(edit self, serial: Int) -> Timer<Item> {
+  @timers.swap_remove(serial) else panic("a timer in a queue is waiting")
 }
 
 // Brings the queues above a clock up to date, after a change to its dial or its queue.
@@ -263,6 +294,12 @@ fn Node.deadline_for_parent(self) -> Deadline? {
 fn Timeline.find(self, clock: ClockId) -> Id<Node> {
   if not @clocks.has(clock.id) { fail Problem.no_such_clock }
   clock.id
+}
+
+fn Timeline.reading_of(self, clock: Id<Node>) -> Time {
+  var reading = @now
+  for id in reverse @path_up(clock) { reading = @clocks.at(id).dial.reading_at(reading) }
+  reading
 }
 
 // Lists a clock and the clocks above it, leaving out the real clock.
