@@ -1,0 +1,184 @@
+// Runs the same steps through a Timeline and the model, and compares all that a caller can see.
+
+import big { Integer }
+import nestedclocks { ClockId, Divisor, Due, Numerator, Problem, Speed, Time, TimerId, Timeline }
+import random
+import ./model { Fraction, Model, ModelClock, ModelTimer }
+
+type Action =
+  | add_clock
+  | pause
+  | resume
+  | set_speed
+  | set_parent
+  | remove_clock
+  | set_timer
+  | set_timer_at
+  | cancel
+  | advance
+  | release_next
+
+// `pick` and `other` choose clocks or timers, and `top / bottom` is a speed or a number of seconds.
+data Step { action: Action, pick: u8, other: u8, top: Numerator, bottom: Divisor }
+
+// A clock's number in the model is its position in `clocks`, and a timer's item is its position in
+// `timers`.
+type Pair { timeline: Timeline<Int>, model: Model, clocks: List<ClockId>, timers: List<TimerId> }
+
+fn scaled(time: Time, factor: Integer) -> Time {
+  var total = Time.of(0s)
+  for byte in factor.magnitude.bytes() { total = total.times(256).add(time.times(byte)) }
+  total.times(factor.sign())
+}
+
+fn is_same(time: Time?, seconds: Fraction?) -> Bool {
+  exact = seconds else return time is none
+  time is some(found) and scaled(found, exact.bottom) == scaled(Time.of(1s), exact.top)
+}
+
+// Returns why the step should be refused, if it should.
+fn Model.refusal(self, step: Step) -> Problem? {
+  clock = step.pick % @clocks.size
+  other = step.other % @clocks.size
+  if step.action is :cancel | :advance | :release_next { return none }
+  if @clocks[clock].is_removed { return :no_such_clock }
+  match step.action {
+    :add_clock | :set_timer => none
+    :set_timer_at if Fraction(step.top, step.bottom).is_below(@clocks[clock].reading) =>
+      :in_the_past
+    :set_timer_at => none
+    _ if clock == 0 => :real_clock_is_fixed
+    :set_parent if @clocks[other].is_removed => :no_such_clock
+    :set_parent if @is_at_or_beneath(other, clock) => :beneath_itself
+    else => none
+  }
+}
+
+// The timeline goes first in each arm, so a step that it refuses doesn't reach the model.
+fn Pair.apply(edit self, step: Step) {
+  clock = step.pick % @clocks.size
+  id = @clocks[clock]
+  amount = Fraction(step.top, step.bottom)
+  time = Time.seconds(step.top, step.bottom)
+  match step.action {
+    :add_clock => {
+      @clocks.push(@timeline.add_clock(id, Speed.of(step.top, step.bottom)))
+      @model.clocks.push(ModelClock { parent: clock, speed: amount })
+    }
+    :pause => {
+      @timeline.pause(id)
+      @model.clocks[clock].is_paused = true
+    }
+    :resume => {
+      @timeline.resume(id)
+      @model.clocks[clock].is_paused = false
+    }
+    :set_speed => {
+      @timeline.set_speed(id, Speed.of(step.top, step.bottom))
+      @model.clocks[clock].speed = amount
+    }
+    :set_parent => {
+      @timeline.set_parent(id, @clocks[step.other % @clocks.size])
+      @model.clocks[clock].parent = step.other % @clocks.size
+    }
+    :remove_clock => {
+      items = @timeline.remove_clock(id)
+      expect items == @model.remove_clock(clock)
+    }
+    :set_timer => {
+      item = @timers.size
+      @timers.push(@timeline.set_timer(id, time, item))
+      @model.timers.push(ModelTimer { item, clock, due: @model.clocks[clock].reading.plus(amount) })
+    }
+    :set_timer_at => {
+      item = @timers.size
+      @timers.push(@timeline.set_timer_at(id, time, item))
+      @model.timers.push(ModelTimer { item, clock, due: amount })
+    }
+    :cancel => if not @timers.is_empty() {
+      item = step.pick % @timers.size
+      expect @timeline.cancel(@timers[item]) == @model.timers.first_where(t => t.item == item)?.item
+      @model.timers.retain(timer => timer.item != item)
+    }
+    :advance => {
+      until = @model.now().plus(amount)
+      for due in @timeline.advance(time) { @expect_release(due, until) }
+      @expect_release(none, until)
+    }
+    :release_next => {
+      due = @timeline.release_next(@timeline.now.add(time))
+      @expect_release(due, @model.now().plus(amount))
+    }
+  }
+}
+
+fn Pair.expect_release(edit self, released: Due<Int>?, until: Fraction) {
+  expected = @model.release_next(until)
+  expect released?.item == expected?.item
+  if released is some(due) and expected is some(timer) {
+    expect due.timer == @timers[timer.item] and due.clock == @clocks[timer.clock]
+    expect is_same(due.real_time, @model.now()) and is_same(due.reading, timer.due)
+  }
+}
+
+fn Pair.expect_agreement(self) {
+  expect is_same(@timeline.now, @model.now())
+  expect is_same(@timeline.next_due(), @model.next().map(next => next.1))
+  for at, clock in @model.clocks {
+    id = @clocks[at]
+    if clock.is_removed {
+      expect @timeline.reading(id) fails :no_such_clock
+      continue
+    }
+
+    expect is_same(@timeline.reading(id), clock.reading)
+    expect @timeline.parent(id) == clock.parent.map(parent => @clocks[parent])
+    expect @timeline.is_paused(id) == clock.is_paused
+    expect @timeline.is_running(id) == not @model.rate(at).top.is_zero()
+  }
+
+  for item, id in @timers {
+    waiting = @model.timers.first_where(timer => timer.item == item)
+    left = waiting.map(timer => timer.due.minus(@model.clocks[timer.clock].reading))
+    expect is_same(@timeline.time_left(id), left)
+  }
+}
+
+fn play(steps: [Step]) {
+  timeline = Timeline<Int>.new()
+  var pair = Pair { clocks: [timeline.real_clock], timeline, model: Model {}, timers: [] }
+  for step in steps {
+    expected = pair.model.refusal(step)
+    var refusal: Problem? = none
+    pair.apply(step) catch problem { refusal = problem }
+    expect refusal == expected
+    pair.expect_agreement()
+  }
+}
+
+test "a timeline agrees with the model, with numbers of any size" (steps: List<Step>) {
+  play(steps)
+}
+
+// Generated lists are short, and their numbers seldom tie. So these runs are long, use small
+// numbers, and add more than they take away.
+test "a timeline agrees with the model through long, busy runs" {
+  var rng = random.new(each(0..40))
+  common: List<Action> = [
+    :add_clock,
+    :resume,
+    :set_parent,
+    :set_timer,
+    :set_timer,
+    :set_timer,
+    :release_next,
+  ]
+  actions = Action.all.list() + common + common
+  play(List.filled_by(150, _ => Step {
+    action: actions[rng.below(actions.size)],
+    pick: u8(rng.below(256)),
+    other: u8(rng.below(256)),
+    top: rng.below(7),
+    bottom: 1 + rng.below(3),
+  }))
+}
