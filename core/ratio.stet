@@ -28,9 +28,7 @@ pub fn Ratio.add(self, other: Ratio) -> Ratio {
     return reduced(i128(a) * d + i128(c) * b, i128(b) * d)
   }
 
-  x = @wide()
-  y = other.wide()
-  reduced_wide(x.top.mul(y.bottom).add(y.top.mul(x.bottom)), x.bottom.mul(y.bottom))
+  packed(@wide().add(other.wide()))
 }
 
 pub fn Ratio.sub(self, other: Ratio) -> Ratio { @add(other.negated()) }
@@ -40,9 +38,7 @@ pub fn Ratio.mul(self, other: Ratio) -> Ratio {
     return reduced(i128(a) * c, i128(b) * d)
   }
 
-  x = @wide()
-  y = other.wide()
-  reduced_wide(x.top.mul(y.top), x.bottom.mul(y.bottom))
+  packed(@wide().mul(other.wide()))
 }
 
 // Only speeds are divided by, so the divisor is never negative.
@@ -126,14 +122,30 @@ fn reduced(top: i128, bottom: i128) -> Ratio {
     }
   }
 
-  reduced_wide(Integer.from_i128(top), Integer.from_i128(bottom))
+  wide = cancel(Integer.from_i128(top), Integer.from_i128(bottom))
+  packed(Wide { top: wide.left, bottom: wide.right })
 }
 
-fn reduced_wide(top: Integer, bottom: Integer) -> Ratio {
-  require bottom.sign() > 0
+// Finding common factors takes most of the time for long numbers. So `add` and `mul` look for them
+// in the operands, which are shorter than the result (Knuth, TAOCP 4.5.1).
+fn Wide.add(self, other: Wide) -> Wide {
+  bottoms = cancel(@bottom, other.bottom)
+  sum = cancel(@top.mul(bottoms.right).add(other.top.mul(bottoms.left)), bottoms.common)
+  Wide { top: sum.left, bottom: sum.right.mul(bottoms.left).mul(bottoms.right) }
+}
 
-  common = top.magnitude.gcd(bottom.magnitude).to_integer()
-  packed(Wide { top: divide_exactly(top, common), bottom: divide_exactly(bottom, common) })
+fn Wide.mul(self, other: Wide) -> Wide {
+  first = cancel(@top, other.bottom)
+  second = cancel(other.top, @bottom)
+  Wide { top: first.left.mul(second.left), bottom: first.right.mul(second.right) }
+}
+
+// Two numbers' greatest common divisor, and what's left of each when it's divided out.
+data Canceled { common: Integer, left: Integer, right: Integer }
+
+fn cancel(left: Integer, right: Integer) -> Canceled {
+  common = left.magnitude.gcd(right.magnitude).to_integer()
+  Canceled { left: divide_exactly(left, common), right: divide_exactly(right, common), common }
 }
 
 fn divide_exactly(number: Integer, factor: Integer) -> Integer {
