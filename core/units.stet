@@ -47,6 +47,14 @@ pub fn Time.to_duration(self, rounding: Round) -> Duration? {
   Duration.checked_from_micros(try @micros.to_int(rounding))
 }
 
+// Says how many `unit`s this time is, as for a frame's or a sample's number. Returns none if that
+// doesn't fit in an Int, or if the unit isn't positive.
+pub fn Time.in_units(self, unit: any AsTime, rounding: Round) -> Int? {
+  length = unit.as_time().micros
+  if length.sign() <= 0 { return none }
+  @micros.div(length).to_int(rounding)
+}
+
 // Returns the nearest float, for drawing or animating, or none if that would be infinite.
 pub fn Time.float_seconds(self) -> F64? { @micros.div(second).to_float() }
 

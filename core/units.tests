@@ -12,6 +12,14 @@ test "a time is rounded only when the caller asks, and the way that they ask" {
   expect Time.of((1 << 60) * 1us).add(1us).to_duration(:floor) is none
 }
 
+test "a time can be counted in frames" {
+  frame = Time.seconds(1001, 30_000)
+  expect Time.of(1m).in_units(frame, :floor) == 1798
+    and Time.of(1m).in_units(frame, :ceiling) == 1799
+  expect frame.times(1798).in_units(frame, each(Round.all)) == 1798
+  expect frame.in_units(each(0s, -1s), :floor) is none
+}
+
 test "a time is shown exactly" {
   expect "{Time.of(1.5s)} {Time.of(-20ms)} {Time.of(1s + 1us)}" == "1.5s -20ms 1.000001s"
   expect "{Time.seconds(1001, 30_000)}" == "1001/30000s"
