@@ -4,6 +4,7 @@
 // still fit in two Ints, and those are worked on without allocating.
 
 import big { Integer }
+import ./fraction { Fraction }
 
 // A fraction in lowest terms. It's `large` only if it doesn't fit `small`, so each number has one
 // form and `==` compares values.
@@ -18,11 +19,21 @@ data Wide { top: Integer, bottom: Integer } where not bottom.negative and not bo
 
 pub Ratio is Equal
 
-pub fn Ratio.whole(n: Int) -> Ratio { reduced(n, 1) }
+pub fn Ratio.whole(n: Int) -> Ratio {
+  claim result.value().equals(Fraction { top: n, bottom: 1 })
 
-pub fn Ratio.of(top: Int, bottom: Divisor) -> Ratio { reduced(top, bottom) }
+  reduced(n, 1)
+}
+
+pub fn Ratio.of(top: Int, bottom: Divisor) -> Ratio {
+  claim result.value().equals(Fraction { top, bottom })
+
+  reduced(top, bottom)
+}
 
 pub fn Ratio.add(self, other: Ratio) -> Ratio {
+  claim result.value().equals(@value().plus(other.value()))
+
   if @form is :small(a, b) and other.form is :small(c, d) {
     if b == d { return reduced(i128(a) + c, b) }
     return reduced(i128(a) * d + i128(c) * b, i128(b) * d)
@@ -31,9 +42,15 @@ pub fn Ratio.add(self, other: Ratio) -> Ratio {
   packed(@wide().add(other.wide()))
 }
 
-pub fn Ratio.sub(self, other: Ratio) -> Ratio { @add(other.negated()) }
+pub fn Ratio.sub(self, other: Ratio) -> Ratio {
+  claim result.value().equals(@value().minus(other.value()))
+
+  @add(other.negated())
+}
 
 pub fn Ratio.mul(self, other: Ratio) -> Ratio {
+  claim result.value().equals(@value().times(other.value()))
+
   if @form is :small(a, b) and other.form is :small(c, d) {
     return reduced(i128(a) * c, i128(b) * d)
   }
@@ -45,11 +62,22 @@ pub fn Ratio.mul(self, other: Ratio) -> Ratio {
 pub fn Ratio.div(self, other: Ratio) -> Ratio {
   require other.sign() > 0
 
+  claim result.value().times(other.value()).equals(@value())
+
   @mul(other.inverted())
 }
 
 // Returns -1, 0 or 1, as this number is less than, equal to or greater than the other.
 pub fn Ratio.compare(self, other: Ratio) -> Int {
+  claim result
+    == if @value().is_below(other.value()) {
+      -1
+    } else if @value().equals(other.value()) {
+      0
+    } else {
+      1
+    }
+
   if @form is :small(a, b) and other.form is :small(c, d) {
     return Int((i128(a) * d - i128(c) * b).sign())
   }
@@ -60,6 +88,8 @@ pub fn Ratio.compare(self, other: Ratio) -> Int {
 }
 
 pub fn Ratio.sign(self) -> Int {
+  claim result == if @value().top < 0 { -1 } else if @value().top == 0 { 0 } else { 1 }
+
   match @form {
     :small(top, _) => top.sign()
     :large(wide) => wide.top.sign()
@@ -87,6 +117,8 @@ Ratio is Shown {
 }
 
 fn Ratio.negated(self) -> Ratio {
+  claim result.value() == Fraction { top: -@value().top, bottom: @value().bottom }
+
   match @form {
     :small(top, bottom) => Ratio { form: :small(-top, bottom) }
     :large(wide) => packed(Wide { top: wide.top.neg(), bottom: wide.bottom })
@@ -96,6 +128,8 @@ fn Ratio.negated(self) -> Ratio {
 fn Ratio.inverted(self) -> Ratio {
   require @sign() > 0
 
+  claim result.value() == Fraction { top: @value().bottom, bottom: @value().top }
+
   match @form {
     :small(top, bottom) => Ratio { form: :small(bottom, top) }
     :large(wide) => packed(Wide { top: wide.bottom, bottom: wide.top })
@@ -103,6 +137,8 @@ fn Ratio.inverted(self) -> Ratio {
 }
 
 fn Ratio.wide(self) -> Frozen<Wide> {
+  claim result.value() == @value()
+
   match @form {
     :small(top, bottom) =>
       Frozen.of(Wide { top: Integer.from_int(top), bottom: Integer.from_int(bottom) })
@@ -113,6 +149,8 @@ fn Ratio.wide(self) -> Frozen<Wide> {
 // Puts a fraction in lowest terms.
 fn reduced(top: i128, bottom: i128) -> Ratio {
   require bottom >= 1
+
+  claim result.value().equals(Fraction { top, bottom })
 
   if bottom <= Int.max_value() {
     common = if bottom == 1 { 1 } else { Int(bottom).gcd(Int(top % bottom)) }
@@ -129,12 +167,16 @@ fn reduced(top: i128, bottom: i128) -> Ratio {
 // Finding common factors takes most of the time for long numbers. So `add` and `mul` look for them
 // in the operands, which are shorter than the result (Knuth, TAOCP 4.5.1).
 fn Wide.add(self, other: Wide) -> Wide {
+  claim result.value().equals(@value().plus(other.value()))
+
   bottoms = cancel(@bottom, other.bottom)
   sum = cancel(@top.mul(bottoms.right).add(other.top.mul(bottoms.left)), bottoms.common)
   Wide { top: sum.left, bottom: sum.right.mul(bottoms.left).mul(bottoms.right) }
 }
 
 fn Wide.mul(self, other: Wide) -> Wide {
+  claim result.value().equals(@value().times(other.value()))
+
   first = cancel(@top, other.bottom)
   second = cancel(other.top, @bottom)
   Wide { top: first.left.mul(second.left), bottom: first.right.mul(second.right) }
@@ -144,11 +186,17 @@ fn Wide.mul(self, other: Wide) -> Wide {
 data Canceled { common: Integer, left: Integer, right: Integer }
 
 fn cancel(left: Integer, right: Integer) -> Canceled {
+  claim result.common.value() > 0
+  claim left.value() == result.left.value() * result.common.value()
+  claim right.value() == result.right.value() * result.common.value()
+
   common = left.magnitude.gcd(right.magnitude).to_integer()
   Canceled { left: divide_exactly(left, common), right: divide_exactly(right, common), common }
 }
 
 fn divide_exactly(number: Integer, factor: Integer) -> Integer {
+  claim factor.value() != 0 and number.value() == result.value() * factor.value()
+
   division = number.div_rem_floor(factor) else panic("a greatest common divisor isn't zero")
   if not division.remainder.is_zero() { panic("a greatest common divisor leaves no remainder") }
   division.quotient
@@ -156,6 +204,8 @@ fn divide_exactly(number: Integer, factor: Integer) -> Integer {
 
 // Chooses the form for a fraction that's already in lowest terms.
 fn packed(take wide: Wide) -> Ratio {
+  claim result.value() == (old wide).value()
+
   if wide.top.to_int() is some(top)
       and top > Int.min_value()
       and wide.bottom.to_int() is some(bottom) {
@@ -163,4 +213,20 @@ fn packed(take wide: Wide) -> Ratio {
   }
 
   Ratio { form: :large(Frozen.of(wide)) }
+}
+
+// The number that a Ratio stands for, in claims.
+pub spec fn Ratio.value(self) -> Fraction {
+  claim result.bottom > 0
+
+  match @form {
+    :small(top, bottom) => Fraction { top, bottom }
+    :large(wide) => wide.value()
+  }
+}
+
+spec fn Wide.value(self) -> Fraction {
+  claim result.bottom > 0
+
+  Fraction { top: @top.value(), bottom: @bottom.value() }
 }
