@@ -1,15 +1,23 @@
 // How one clock's reading follows its parent's.
 
+import ./fraction { Fraction }
 import ./ratio { Ratio }
 import ./units { Speed, Time }
 
 // The clock reads `offset + rate * parent's reading`. Nothing here changes as time passes, so there
 // is nothing in which an error could build up.
-pub type Dial { offset: Ratio, pub readonly speed: Speed, pub readonly is_paused: Bool }
+pub type Dial {
+  internal readonly offset: Ratio,
+  pub readonly speed: Speed,
+  pub readonly is_paused: Bool,
+}
 
 // Returns the dial that shows `reading` when its parent reads `parent`. Every change to a clock
 // makes a new dial from the clock's present reading, which is why that reading never jumps.
 pub fn Dial.new(reading: Time, parent: Time, speed: Speed, is_paused: Bool) -> Dial {
+  claim result.shows(parent.value()).equals(reading.value())
+  claim result.speed == speed and result.is_paused == is_paused
+
   offset = if is_paused {
     reading.micros
   } else {
@@ -23,11 +31,24 @@ pub fn Dial.new(reading: Time, parent: Time, speed: Speed, is_paused: Bool) -> D
 pub fn Dial.is_running(self) -> Bool { not @is_paused and @speed.ratio.sign() > 0 }
 
 pub fn Dial.reading_at(self, parent: Time) -> Time {
+  claim result.value().equals(@shows(parent.value()))
+
   Time { micros: if @is_paused { @offset } else { @offset.add(@speed.ratio.mul(parent.micros)) } }
 }
 
 // Returns what the parent reads when this clock gets to `reading`, or none if it isn't running.
 pub fn Dial.parent_at(self, reading: Time) -> Time? {
+  claim (result is none) == (@rate().top == 0)
+  claim if result is some(parent) { @shows(parent.value()).equals(reading.value()) }
+
   if not @is_running() { return none }
   Time { micros: reading.micros.sub(@offset).div(@speed.ratio) }
+}
+
+internal spec fn Dial.rate(self) -> Fraction {
+  if @is_paused { Fraction { top: 0, bottom: 1 } } else { @speed.ratio.value() }
+}
+
+internal spec fn Dial.shows(self, parent: Fraction) -> Fraction {
+  @offset.value().plus(@rate().times(parent))
 }

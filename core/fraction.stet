@@ -22,3 +22,18 @@ pub spec fn Fraction.minus(self, other: Fraction) -> Fraction {
 pub spec fn Fraction.times(self, other: Fraction) -> Fraction {
   Fraction { top: @top * other.top, bottom: @bottom * other.bottom }
 }
+
+// A comparison doesn't depend on how a fraction is written.
+pub proof fn compares_alike(a: Fraction, alike: Fraction, other: Fraction) {
+  require a.bottom > 0, alike.bottom > 0, other.bottom > 0, a.equals(alike)
+
+  claim a.is_below(other) == alike.is_below(other) and a.equals(other) == alike.equals(other)
+  claim other.is_below(a) == other.is_below(alike)
+}
+
+// Nor does a difference.
+pub proof fn subtracts_alike(a: Fraction, like_a: Fraction, b: Fraction, like_b: Fraction) {
+  require a.equals(like_a), b.equals(like_b)
+
+  claim a.minus(b).equals(like_a.minus(like_b))
+}

@@ -1,5 +1,6 @@
 // The exact numbers that callers pass and get back: times and speeds.
 
+import ./fraction { Fraction }
 import ./ratio { Divisor, Ratio }
 
 // An exact length of time, or a clock's reading, which is the length of time since it read zero.
@@ -30,17 +31,26 @@ pub fn Time.seconds(numerator: Int, denominator: Divisor = 1) -> Time {
 }
 
 pub fn Time.add(self, other: any AsTime) -> Time {
+  claim result.value().equals(@value().plus(other.as_time().value()))
+
   Time { micros: @micros.add(other.as_time().micros) }
 }
 
 pub fn Time.sub(self, other: any AsTime) -> Time {
+  claim result.value().equals(@value().minus(other.as_time().value()))
+
   Time { micros: @micros.sub(other.as_time().micros) }
 }
 
 pub fn Time.times(self, count: Int) -> Time { Time { micros: @micros.mul(Ratio.whole(count)) } }
 
 // Returns -1, 0 or 1, as this time is less than, equal to or greater than the other.
-pub fn Time.compare(self, other: any AsTime) -> Int { @micros.compare(other.as_time().micros) }
+pub fn Time.compare(self, other: any AsTime) -> Int {
+  claim (result < 0) == @value().is_below(other.as_time().value())
+  claim (result == 0) == @value().equals(other.as_time().value())
+
+  @micros.compare(other.as_time().micros)
+}
 
 // Rounds to whole microseconds. Returns none if the result is outside a Duration's range.
 pub fn Time.to_duration(self, rounding: Round) -> Duration? {
@@ -65,6 +75,9 @@ pub Time is Shown {
     "{@micros.div(second)}s"
   }
 }
+
+// The number of microseconds, for claims.
+internal spec fn Time.value(self) -> Fraction { @micros.value() }
 
 // How fast a clock runs, as a ratio of its parent's pace.
 pub type Speed { internal ratio: Ratio } where ratio.sign() >= 0

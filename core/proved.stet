@@ -1,0 +1,87 @@
+// Laws about a clock and its parent. Each is a function that makes the real calls, and is only here
+// for its proof.
+
+import ./dial { Dial }
+import ./fraction { Fraction, compares_alike, subtracts_alike }
+import ./units { Speed, Time }
+
+// Whatever a clock's new speed, pause or parent, its reading doesn't jump.
+pub fn never_jumps(reading: Time, parent: Time, speed: Speed, is_paused: Bool) -> Bool {
+  claim result
+
+  dial = Dial(reading, parent, speed, is_paused)
+  after = dial.reading_at(parent)
+  proof compares_alike(after.value(), dial.shows(parent.value()), reading.value())
+  after.compare(reading) == 0
+}
+
+// A clock doesn't move while it's paused, or while its parent doesn't.
+pub fn stands_still(dial: Dial, start: Time, end: Time) -> Bool {
+  claim if dial.is_paused or start.value().equals(end.value()) { result }
+
+  first = dial.reading_at(start)
+  last = dial.reading_at(end)
+  proof shows_in_order(dial, start.value(), end.value())
+  proof compares_alike(first.value(), dial.shows(start.value()), dial.shows(end.value()))
+  proof compares_alike(last.value(), dial.shows(end.value()), first.value())
+  first.compare(last) == 0
+}
+
+// Unless it's paused, it moves by exactly its speed times what its parent moves.
+pub fn keeps_pace(dial: Dial, start: Time, end: Time) -> (Time, Time) {
+  spec expected = dial.speed.ratio.value().times(end.value().minus(start.value()))
+
+  claim if not dial.is_paused { result.1.value().minus(result.0.value()).equals(expected) }
+
+  first = dial.reading_at(start)
+  last = dial.reading_at(end)
+  spec from = dial.shows(start.value())
+  spec to = dial.shows(end.value())
+  proof offset_cancels(dial.offset.value(), dial.rate(), start.value(), end.value())
+  proof subtracts_alike(last.value(), to, first.value(), from)
+  proof compares_alike(last.value().minus(first.value()), to.minus(from), expected)
+  (first, last)
+}
+
+// A deadline that's put in the parent's time is neither early nor late: the parent is before, at or
+// past it just when this clock is before, at or past the original.
+pub fn is_on_time(dial: Dial, due: Time, parent: Time) -> Bool {
+  claim result
+
+  parent_due = dial.parent_at(due) else return not dial.is_running()
+  reading = dial.reading_at(parent)
+  proof shows_in_order(dial, parent.value(), parent_due.value())
+  proof compares_alike(dial.shows(parent_due.value()), due.value(), dial.shows(parent.value()))
+  proof compares_alike(reading.value(), dial.shows(parent.value()), due.value())
+  parent.compare(parent_due).sign() == reading.compare(due).sign()
+}
+
+proof fn offset_cancels(offset: Fraction, rate: Fraction, a: Fraction, b: Fraction) {
+  claim offset.plus(rate.times(b)).minus(offset.plus(rate.times(a))).equals(rate.times(b.minus(a)))
+
+  moved = offset.plus(rate.times(b)).minus(offset.plus(rate.times(a)))
+  expected = rate.times(b.minus(a))
+  scale = offset.bottom * offset.bottom * rate.bottom
+  prove moved.top == scale * expected.top
+  prove moved.bottom == scale * expected.bottom
+  same_when_scaled(moved, expected, scale)
+}
+
+proof fn same_when_scaled(scaled: Fraction, plain: Fraction, scale: Int) {
+  require scaled.top == scale * plain.top, scaled.bottom == scale * plain.bottom
+
+  claim scaled.equals(plain)
+}
+
+proof fn shows_in_order(dial: Dial, a: Fraction, b: Fraction) {
+  require a.bottom > 0, b.bottom > 0
+
+  claim dial.shows(a).equals(dial.shows(b)) == (dial.rate().top == 0 or a.equals(b))
+  claim dial.shows(a).is_below(dial.shows(b)) == (dial.rate().top > 0 and a.is_below(b))
+
+  (x, y) = (dial.shows(a), dial.shows(b))
+  scale = dial.offset.value().bottom * dial.offset.value().bottom * dial.rate().bottom
+  prove scale > 0 and dial.rate().top >= 0
+  prove x.top * y.bottom - y.top * x.bottom
+    == scale * dial.rate().top * (a.top * b.bottom - b.top * a.bottom)
+}
