@@ -72,6 +72,10 @@ pub type Timeline<Item: Owned> {
   timers: Map<Int, Timer<Item>> = Map(),
   next_serial: Int = 0,
 }
+  // A call that's refused changes nothing.
+  claim every pub method {
+    if fails { identical(self, old self) }
+  }
 
 pub fn Timeline.new() -> Timeline<Item> {
   now = Time.of(0s)
@@ -162,9 +166,8 @@ pub fn Timeline.remove_clock(edit self, clock: ClockId) -> List<Item> fails Prob
 // Sets a timer for when `delay` has passed on this clock.
 pub fn Timeline.set_timer(edit self, clock: ClockId, delay: any AsTime, take item: Item) -> TimerId
     fails Problem {
-  due = @reading(clock).add(delay)
   if delay.as_time().compare(0s) < 0 { fail Problem.in_the_past }
-  @add_timer(clock.id, due, item)
+  @add_timer(clock.id, @reading(clock).add(delay), item)
 }
 
 // Sets a timer for when this clock reads `reading`.
@@ -196,9 +199,10 @@ pub fn Timeline.next_due(self) -> Time? { @clocks.at(@real_clock.id).queue.first
 // Lets real time pass, and returns the timers that came due, in order. To change anything at the
 // instant that a timer is due, use `release_next`.
 pub fn Timeline.advance(edit self, elapsed: any AsTime) -> List<Due<Item>> fails Problem {
+  if elapsed.as_time().compare(0s) < 0 { fail Problem.in_the_past }
   until = @now.add(elapsed)
   var released = List<Due<Item>>()
-  while @release_next(until) is some(due) { released.push(due) }
+  while @step_toward(until) is some(due) { released.push(due) }
   released
 }
 
@@ -206,12 +210,16 @@ pub fn Timeline.advance(edit self, elapsed: any AsTime) -> List<Due<Item>> fails
 // real time `until`, it stops there and returns none.
 pub fn Timeline.release_next(edit self, until: any AsTime) -> Due<Item>? fails Problem {
   if @now.compare(until) > 0 { fail Problem.in_the_past }
+  @step_toward(until.as_time())
+}
+
+fn Timeline.step_toward(edit self, until: Time) -> Due<Item>? {
   if @clocks.at(@real_clock.id).queue.first() is some(first) and first.due.compare(until) <= 0 {
     @now = first.due
     return @release(first.serial)
   }
 
-  @now = until.as_time()
+  @now = until
   none
 }
 
@@ -240,6 +248,7 @@ fn Timeline.add_timer(edit self, clock: Id<Node>, take due: Time, take item: Ite
   TimerId { serial }
 }
 
+// Takes a waiting timer out of the timeline, whether it's due or canceled.
 fn Timeline.release(edit self, serial: Int) -> Due<Item> {
   Timer { item, clock, ticket } = @take_timer(serial)
   deadline = @clocks.at(clock).queue.remove(ticket)
