@@ -13,3 +13,12 @@ SPEC.md is silent on these. Each has the answer that the package gives today.
 4. Pausing a clock stops everything beneath it.
 5. Changing a clock's speed or parent, or pausing or resuming it, never makes a reading jump.
 6. The clocks always form one tree, and a call that's refused changes nothing.
+
+## Other rules
+- Pauses aren't counted: one `resume` undoes any number of them. Each clock has its own, so resuming a parent doesn't resume a child that was paused itself.
+- A paused clock can be moved, given a new speed and given timers. It stays paused.
+- A timer that's due exactly at the end of an advance is released by that advance. One with no delay is released by the next, even if no time passes.
+- Real time can't go back: a negative advance is refused.
+- `remove_clock` returns the items in the order their timers were set.
+- The id of a removed clock, or of a timer that's no longer waiting, never refers to another.
+- A negative speed, or a denominator below 1, is the caller's mistake, and `Speed.of` or `Time.seconds` panics.

@@ -1,3 +1,86 @@
 # nestedclocks
 
-A tree of clocks that can each pause or run at a fractional speed, with timers on any clock released in true order.
+A tree of clocks that can each pause or run at a fractional speed, with timers on any clock released in true order. It's for games, media tools and simulations that have several kinds of time, such as a world in slow motion beneath a menu at normal speed. All times are exact fractions, so nothing drifts. The package never reads the machine's clock: you say how much time has passed.
+
+Add it to a Stet program with `stet add PATH/TO/THIS/FOLDER local/nestedclocks`.
+
+```stet
+import local/nestedclocks { Speed, Time, Timeline }
+
+fn main() {
+  var timeline = Timeline<Text>.new()  // A timer can hold an item of any type.
+  world = timeline.add_clock(timeline.real_clock, Speed.of(1, 4))
+  hero = timeline.add_clock(world, Speed.of(3))
+  _ = timeline.set_timer(world, 1s, "explosion")
+  _ = timeline.set_timer(hero, 1s, "dodge")
+
+  for _ in 0..3 * 60 {
+    frame_end = timeline.now.add(Time.seconds(1, 60))
+    while timeline.release_next(frame_end) is some(due) {
+      Console.print("{due.item} at {due.real_time}")
+
+      // This takes effect at the instant that the timer was due, even in the middle of a frame.
+      if due.item == "dodge" { timeline.set_speed(world, Speed.of(1)) }
+    }
+  }
+}
+```
+```text
+dodge at 4/3s
+explosion at 2s
+```
+
+demo/main.stet is a longer example, which also pauses, moves and removes clocks.
+
+## Calls
+
+| On a `Timeline<Item>` | What it does |
+|-|-|
+| `now`, `real_clock` | The real time so far, and the clock at the top of the tree, which can't be changed. |
+| `add_clock(parent, speed)` | Adds a clock that reads zero. The speed is 1 if it's left out. |
+| `pause(clock)`, `resume(clock)` | Stops or restarts a clock and everything beneath it. |
+| `set_speed(clock, speed)` | Changes its speed from now on. |
+| `set_parent(clock, parent)` | Moves it. It keeps its reading, timers, children, pause and speed, which is now a ratio of the new parent's pace. |
+| `remove_clock(clock)` | Removes it and all that's beneath it, and returns the items that were waiting there. |
+| `reading`, `speed`, `parent`, `is_paused`, `is_running` | Ask about a clock. `is_running` also looks at the clocks above it. |
+| `set_timer(clock, delay, item)` | Sets a timer for a delay on that clock, and returns its id. |
+| `set_timer_at(clock, reading, item)` | The same, for a reading of that clock. |
+| `cancel(timer)`, `time_left(timer)` | Return its item, or what's left on its own clock. They return none if it's no longer waiting. |
+| `release_next(until)` | Runs to the next timer and returns it. If none is due by the real time `until`, it runs to there and returns none. |
+| `advance(elapsed)` | Runs for that long, and returns all the timers that came due. A change that you then make applies from the end of that time. |
+| `next_due()` | The real time of the next timer, so that you know how long to sleep. |
+
+A released timer is a `Due`, with its `item`, `timer`, `clock`, the clock's `reading` and the `real_time`. Timers that are due together come out in the order they were set. To repeat a timer without drift, set it again when `release_next` returns it.
+
+A call that's refused fails with a `Problem`: `:no_such_clock`, `:in_the_past`, `:real_clock_is_fixed` or `:beneath_itself`. An id belongs to the timeline that made it, and to later copies of that. Another timeline may take it for one of its own.
+
+Wherever a call takes a time, pass a Duration such as `250ms`, or a `Time` such as `Time.seconds(1001, 30_000)`. A Time has `==`, `compare`, `add`, `sub` and `times`, which are exact, and `to_duration(rounding)`, `in_units(unit, rounding)` and `float_seconds()`, which round.
+
+## Cost
+
+Setting, canceling or releasing a timer, or changing a clock, takes a heap operation or two for each level of the tree above it, however much is beneath it. Advancing when nothing is due doesn't visit the clocks. In bench/main.stet, setting and releasing a million timers on 10,000 clocks takes about 2 seconds.
+
+Exact times can get long. If you keep changing clocks to many different speeds *at the instants that timers are due*, each change can add digits to the times after it, and the calls get steadily slower. With a hundred timers that repeat each second and each change a speed, the first minute takes a second to run, and the first two take five. Changes between frames don't compound like that, if the speeds share a denominator such as 100: an hour with a new speed at every frame takes half a second.
+
+## What's proved
+
+- Adding, subtracting and comparing times is exact at any size, as is the arithmetic on speeds. Where long fractions are reduced, it's checked on every call that nothing is left over.
+- Between one clock and its parent (core/proved.stet):
+  - Setting it from its present reading, with any speed, pause or parent, leaves that reading the same.
+  - It stands still while it's paused, or while its parent does. Otherwise it moves by exactly its speed times what its parent moves.
+  - A due time that's put in the parent's time is neither early nor late.
+- Each clock's queue keeps every deadline until it's removed, and offers the earliest first, with the lower serial number winning a tie.
+- A call that's refused changes nothing.
+
+The proofs are about calls that return, and the last is checked for the item types that the demo and the benchmark use.
+
+## What's only tested
+
+Joining those parts into a tree is only tested. So these rules, for a whole timeline, are checked by examples and by comparing random runs with a plain model (tests/model.tests):
+
+- Timers on all clocks come out in order, once each, at their exact times.
+- A pause stops everything beneath it.
+- No change makes any reading jump.
+- The clocks stay one tree, and the right calls are refused.
+
+Making, multiplying, rounding and printing a Time are also only tested, as is that `==` agrees with `compare`.
