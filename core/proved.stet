@@ -11,7 +11,6 @@ pub fn never_jumps(reading: Time, parent: Time, speed: Speed, is_paused: Bool) -
 
   dial = Dial(reading, parent, speed, is_paused)
   after = dial.reading_at(parent)
-  proof compares_alike(after.value(), dial.shows(parent.value()), reading.value())
   after.compare(reading) == 0
 }
 
@@ -22,8 +21,6 @@ pub fn stands_still(dial: Dial, start: Time, end: Time) -> Bool {
   first = dial.reading_at(start)
   last = dial.reading_at(end)
   proof shows_in_order(dial, start.value(), end.value())
-  proof compares_alike(first.value(), dial.shows(start.value()), dial.shows(end.value()))
-  proof compares_alike(last.value(), dial.shows(end.value()), first.value())
   first.compare(last) == 0
 }
 
@@ -64,13 +61,6 @@ proof fn offset_cancels(offset: Fraction, rate: Fraction, a: Fraction, b: Fracti
   scale = offset.bottom * offset.bottom * rate.bottom
   prove moved.top == scale * expected.top
   prove moved.bottom == scale * expected.bottom
-  same_when_scaled(moved, expected, scale)
-}
-
-proof fn same_when_scaled(scaled: Fraction, plain: Fraction, scale: Int) {
-  require scaled.top == scale * plain.top, scaled.bottom == scale * plain.bottom
-
-  claim scaled.equals(plain)
 }
 
 proof fn shows_in_order(dial: Dial, a: Fraction, b: Fraction) {

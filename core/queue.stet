@@ -112,6 +112,8 @@ fn settle(edit entries: [Entry], edit positions: [Size], start: Size) {
     invariant at < entries.size
       and is_indexed(entries, positions)
       and is_in_order_around(entries, at)
+
+    // Entries move, but each ticket still finds its own deadline.
     invariant every ticket: Ticket {
       held(entries, positions, ticket) == held(old entries, old positions, ticket)
     }
