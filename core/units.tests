@@ -29,3 +29,25 @@ test "a time is shown exactly" {
 test "a Duration comes back as it went in" (duration: Duration, rounding: Round) {
   expect Time.of(duration).to_duration(rounding) == duration
 }
+
+test "a long exact time of ordinary size still rounds, and prints in full" {
+  tiny = Time.seconds(1, Int.max_value()).sub(Time.seconds(1, Int.max_value() - 1))
+  long = Time.of(1.5s).add(tiny)
+  expect long.float_seconds() == 1.5 and long.times(-1).float_seconds() == -1.5
+  expect long.to_duration(:floor) == 1.5s - 1us and long.to_duration(:ceiling) == 1.5s
+  expect long.in_units(500ms, :floor) == 2 and long.in_units(500ms, :half_even) == 3
+  expect "{tiny}" == "-1/85070591730234615838173535747377725442s"
+}
+
+test "a time has a float unless that would be infinite" {
+  var time = Time.seconds(1)
+  for _ in 0..33 { time = time.times(1 << 31) }
+  expect time.float_seconds() == F64(2).powi(1023)
+  expect time.times(2).float_seconds() is none
+}
+
+// Both numbers are exact as floats, so dividing them rounds only once.
+test "a time's float is the nearest one" (top: i32, bottom: u32) {
+  divisor = Int(bottom) + 1
+  expect Time.seconds(top, divisor).float_seconds() == F64(top) / F64(divisor)
+}

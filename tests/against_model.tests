@@ -133,6 +133,7 @@ fn Pair.expect_agreement(self) {
 
     expect is_same(@timeline.reading(id), clock.reading)
     expect @timeline.parent(id) == clock.parent.map(parent => @clocks[parent])
+    expect "{@timeline.speed(id)}" == clock.speed.written()
     expect @timeline.is_paused(id) == clock.is_paused
     expect @timeline.is_running(id) == not @model.rate(at).top.is_zero()
   }

@@ -35,6 +35,12 @@ fn Fraction.over(self, other: Fraction) -> Fraction {
 
 pub fn Fraction.is_below(self, other: Fraction) -> Bool { @minus(other).top.negative }
 
+// As in "3" or "1/4".
+pub fn Fraction.written(self) -> Text {
+  least = lowest_terms(@top, @bottom)
+  if least.bottom.to_int() == 1 { "{least.top}" } else { "{least.top}/{least.bottom}" }
+}
+
 pub data ModelClock {
   parent: Int?,
   speed: Fraction,

@@ -78,3 +78,15 @@ test "a timer can be set for the present, but not for the past" {
   expect timeline.release_next(1s - 1us) fails :in_the_past
   expect run(edit timeline, 0s) == "a@1s b@1s"
 }
+
+test "a time that's in the past by the least bit is refused" {
+  var timeline = Timeline<Text>.new()
+  clock = timeline.add_clock(timeline.real_clock, Speed.of(2))
+  _ = timeline.advance(1s)
+  back = Time.seconds(-1, each(2_000_000, Int.max_value()))
+  expect timeline.advance(back) fails :in_the_past
+  expect timeline.release_next(back.add(1s)) fails :in_the_past
+  expect timeline.set_timer(clock, back, "no") fails :in_the_past
+  expect timeline.set_timer_at(clock, back.add(2s), "no") fails :in_the_past
+  expect timeline.now == Time.of(1s) and timeline.next_due() is none
+}
