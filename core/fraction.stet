@@ -1,7 +1,9 @@
 // Fractions as they're taught in school, for claims to use. None of this is compiled.
 
-// The bottom is positive, and the fraction needn't be in lowest terms.
-pub spec data Fraction { top: Int, bottom: Int }
+import big
+
+// The fraction needn't be in lowest terms.
+pub spec data Fraction { top: Int, bottom: Int } where bottom > 0
 
 pub spec fn Fraction.equals(self, other: Fraction) -> Bool {
   @top * other.bottom == other.top * @bottom
@@ -23,9 +25,19 @@ pub spec fn Fraction.times(self, other: Fraction) -> Fraction {
   Fraction { top: @top * other.top, bottom: @bottom * other.bottom }
 }
 
+pub spec fn Fraction.over(self, other: Fraction) -> Fraction {
+  require other.top > 0
+
+  Fraction { top: @top * other.bottom, bottom: @bottom * other.top }
+}
+
+pub spec fn Fraction.rounds_to(self, whole: Int, rounding: Round) -> Bool {
+  big.is_rounded_quotient(whole, @top, @bottom, rounding)
+}
+
 // A comparison doesn't depend on how a fraction is written.
 pub proof fn compares_alike(a: Fraction, alike: Fraction, other: Fraction) {
-  require a.bottom > 0, alike.bottom > 0, other.bottom > 0, a.equals(alike)
+  require a.equals(alike)
 
   claim a.is_below(other) == alike.is_below(other) and a.equals(other) == alike.equals(other)
   claim other.is_below(a) == other.is_below(alike)
@@ -36,4 +48,11 @@ pub proof fn subtracts_alike(a: Fraction, like_a: Fraction, b: Fraction, like_b:
   require a.equals(like_a), b.equals(like_b)
 
   claim a.minus(b).equals(like_a.minus(like_b))
+}
+
+// Nor does rounding.
+pub proof fn rounds_alike(a: Fraction, alike: Fraction, whole: Int, rounding: Round) {
+  require a.equals(alike), a.rounds_to(whole, rounding)
+
+  claim alike.rounds_to(whole, rounding)
 }

@@ -64,8 +64,6 @@ proof fn offset_cancels(offset: Fraction, rate: Fraction, a: Fraction, b: Fracti
 }
 
 proof fn shows_in_order(dial: Dial, a: Fraction, b: Fraction) {
-  require a.bottom > 0, b.bottom > 0
-
   claim dial.shows(a).equals(dial.shows(b)) == (dial.rate().top == 0 or a.equals(b))
   claim dial.shows(a).is_below(dial.shows(b)) == (dial.rate().top > 0 and a.is_below(b))
 

@@ -98,6 +98,8 @@ pub fn Ratio.sign(self) -> Int {
 
 // Returns none if the rounded number doesn't fit in an Int.
 pub fn Ratio.to_int(self, rounding: Round) -> Int? {
+  claim if result is some(whole) { @value().rounds_to(whole, rounding) }
+
   wide = @wide()
   rounded = wide.top.div_rounded(wide.bottom, rounding) else panic("a denominator isn't zero")
   rounded.to_int()

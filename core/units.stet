@@ -1,6 +1,6 @@
 // The exact numbers that callers pass and get back: times and speeds.
 
-import ./fraction { Fraction }
+import ./fraction { Fraction, rounds_alike }
 import ./ratio { Divisor, Ratio }
 
 // An exact length of time, or a clock's reading, which is the length of time since it read zero.
@@ -23,10 +23,16 @@ pub Duration is AsTime {
 
 const second = Ratio.whole(1s.micros())
 
-pub fn Time.of(duration: Duration) -> Time { Time { micros: Ratio.whole(duration.micros()) } }
+pub fn Time.of(duration: Duration) -> Time {
+  claim result.value().equals(Fraction { top: duration.micros(), bottom: 1 })
+
+  Time { micros: Ratio.whole(duration.micros()) }
+}
 
 // Returns a fraction of seconds. One frame of NTSC video is `Time.seconds(1001, 30_000)`.
 pub fn Time.seconds(numerator: Int, denominator: Divisor = 1) -> Time {
+  claim result.value().equals(Fraction { top: numerator * 1_000_000, bottom: denominator })
+
   Time { micros: Ratio.of(numerator, denominator).mul(second) }
 }
 
@@ -42,7 +48,11 @@ pub fn Time.sub(self, other: any AsTime) -> Time {
   Time { micros: @micros.sub(other.as_time().micros) }
 }
 
-pub fn Time.times(self, count: Int) -> Time { Time { micros: @micros.mul(Ratio.whole(count)) } }
+pub fn Time.times(self, count: Int) -> Time {
+  claim result.value().equals(@value().times(Fraction { top: count, bottom: 1 }))
+
+  Time { micros: @micros.mul(Ratio.whole(count)) }
+}
 
 // Returns -1, 0 or 1, as this time is less than, equal to or greater than the other.
 pub fn Time.compare(self, other: any AsTime) -> Int {
@@ -54,15 +64,25 @@ pub fn Time.compare(self, other: any AsTime) -> Int {
 
 // Rounds to whole microseconds. Returns none if the result is outside a Duration's range.
 pub fn Time.to_duration(self, rounding: Round) -> Duration? {
+  claim if result is some(duration) { @value().rounds_to(duration.micros(), rounding) }
+
   Duration.checked_from_micros(try @micros.to_int(rounding))
 }
 
 // Says how many `unit`s this time is, as for a frame's or a sample's number. Returns none if that
 // doesn't fit in an Int, or if the unit isn't positive.
 pub fn Time.in_units(self, unit: any AsTime, rounding: Round) -> Int? {
+  claim if result is some(count) {
+    unit.as_time().value().top > 0
+      and @value().over(unit.as_time().value()).rounds_to(count, rounding)
+  }
+
   length = unit.as_time().micros
   if length.sign() <= 0 { return none }
-  @micros.div(length).to_int(rounding)
+  units = @micros.div(length)
+  count = try units.to_int(rounding)
+  proof rounds_alike(units.value(), @value().over(length.value()), count, rounding)
+  count
 }
 
 // Returns the nearest float, for drawing or animating, or none if that would be infinite.
@@ -88,6 +108,8 @@ pub type Numerator = Int where it >= 0
 
 // `Speed.of(1, 4)` is slow motion, and `Speed.of(2)` is twice as fast as the parent.
 pub fn Speed.of(numerator: Numerator, denominator: Divisor = 1) -> Speed {
+  claim result.ratio.value().equals(Fraction { top: numerator, bottom: denominator })
+
   Speed { ratio: Ratio.of(numerator, denominator) }
 }
 
