@@ -1,16 +1,12 @@
 // A tree of clocks that can each pause or run at a fractional speed, with timers on any clock
 // released in the order of their exact real due times.
-//
-// Each clock has a queue of deadlines, in its own time: one for each of its timers, and one for the
-// first timer beneath each running child. So the real clock's queue begins with the next timer of
-// all, and a change to a clock only touches the queues above it, however much is beneath it.
 
 pub module
 
-import idmap { Groups, Id, IdMap }
 import ./core/dial { Dial }
-import ./core/queue { Deadline, Queue, Ticket }
+import ./core/queue { Deadline, Ticket }
 import ./core/ratio
+import ./core/tree { NodeId, Tree }
 import ./core/units
 
 pub type Time = units.Time
@@ -20,7 +16,7 @@ pub type Numerator = units.Numerator
 pub type Divisor = ratio.Divisor
 
 // Refers to a clock. Use it only with the timeline that it came from, or a later copy of that.
-pub type ClockId { id: Id<Node> }
+pub type ClockId { id: NodeId }
 
 pub ClockId is Equal
 
@@ -53,11 +49,8 @@ pub Problem is Shown {
   }
 }
 
-// `ticket` is for this clock's deadline in its parent's queue, if it has one there.
-type Node { dial: Dial, queue: Queue = Queue(), ticket: Ticket? = none }
-
 // `ticket` is for this timer's deadline in its clock's queue.
-type Timer<Item> { item: Item, clock: Id<Node>, ticket: Ticket }
+type Timer<Item> { item: Item, clock: NodeId, ticket: Ticket }
 
 // A tree of clocks, with timers that each hold an Item. Time passes only when the caller advances
 // it.
@@ -66,8 +59,7 @@ pub type Timeline<Item: Owned> {
   pub readonly now: Time,
   // The clock at the top of the tree, which always reads `now`.
   pub readonly real_clock: ClockId,
-  clocks: IdMap<Node>,
-  children: Groups<Node, Node>,
+  tree: Tree,
   // The timers that are waiting, by serial number. A number is never used twice.
   timers: Map<Int, Timer<Item>> = Map(),
   next_serial: Int = 0,
@@ -78,42 +70,40 @@ pub type Timeline<Item: Owned> {
   }
 
 pub fn Timeline.new() -> Timeline<Item> {
-  now = Time.of(0s)
-  var clocks = IdMap<Node>.new()
-  id = clocks.add(Node { dial: Dial(now, now, Speed.of(1), is_paused: false) })
-  Timeline { now, real_clock: ClockId { id }, clocks, children: Groups.new() }
+  tree = Tree()
+  Timeline { now: Time.of(0s), real_clock: ClockId { id: tree.root }, tree }
 }
 
 // Adds a running clock that reads zero now.
 pub fn Timeline.add_clock(edit self, parent: ClockId, speed: Speed = Speed.of(1)) -> ClockId
     fails Problem {
   dial = Dial(Time.of(0s), @reading(parent), speed, is_paused: false)
-  id = @clocks.add(Node { dial })
-  @children.put(parent.id, id)
-  ClockId { id }
+  ClockId { id: @tree.add(parent.id, dial) }
 }
 
-pub fn Timeline.reading(self, clock: ClockId) -> Time fails Problem { @reading_of(@find(clock)) }
+pub fn Timeline.reading(self, clock: ClockId) -> Time fails Problem {
+  @tree.reading(@find(clock), @now)
+}
 
 // Returns none for the real clock.
 pub fn Timeline.parent(self, clock: ClockId) -> ClockId? fails Problem {
-  ClockId { id: try @children.owner_of(@find(clock)) }
+  ClockId { id: try @tree.parent(@find(clock)) }
 }
 
 // Returns the clock's own speed, which it keeps while it's paused.
 pub fn Timeline.speed(self, clock: ClockId) -> Speed fails Problem {
-  @clocks.at(@find(clock)).dial.speed
+  @tree.dial(@find(clock)).speed
 }
 
 // Whether this clock itself has been paused. See also `is_running`.
 pub fn Timeline.is_paused(self, clock: ClockId) -> Bool fails Problem {
-  @clocks.at(@find(clock)).dial.is_paused
+  @tree.dial(@find(clock)).is_paused
 }
 
 // Whether the clock moves with real time: neither it nor any clock above it is paused or at
 // speed 0.
 pub fn Timeline.is_running(self, clock: ClockId) -> Bool fails Problem {
-  @path_up(@find(clock)).all(id => @clocks.at(id).dial.is_running())
+  @tree.is_running(@find(clock))
 }
 
 // Stops a clock and everything beneath it. Pauses aren't counted, so one `resume` undoes them all.
@@ -135,31 +125,16 @@ pub fn Timeline.set_speed(edit self, clock: ClockId, speed: Speed) fails Problem
 // speed, which is now a ratio of the new parent's pace.
 pub fn Timeline.set_parent(edit self, clock: ClockId, parent: ClockId) fails Problem {
   if clock == @real_clock { fail Problem.real_clock_is_fixed }
-  if @path_up(@find(parent)).has(clock.id) { fail Problem.beneath_itself }
+  if @tree.is_within(@find(parent), clock.id) { fail Problem.beneath_itself }
   dial = Dial(@reading(clock), @reading(parent), @speed(clock), @is_paused(clock))
-  @detach(clock.id)
-  @clocks.at(clock.id).dial = dial
-  @children.put(parent.id, clock.id)
-  @update_above(clock.id)
+  @tree.move(clock.id, parent.id, dial)
 }
 
 // Removes a clock and all that's beneath it. Returns the items of the timers that were waiting
 // there, in the order they were set.
 pub fn Timeline.remove_clock(edit self, clock: ClockId) -> List<Item> fails Problem {
   if clock == @real_clock { fail Problem.real_clock_is_fixed }
-  @detach(@find(clock))
-
-  var doomed: List<Id<Node>> = [clock.id], serials = List<Int>()
-  while doomed.pop() is some(id) {
-    doomed.append(@children.remove_owner(id))
-    node = @clocks.remove(id) else panic("a clock in the tree exists")
-    for entry in node.queue.entries {
-      // The other entries are there for its children, which list their own timers.
-      if @timers.get(entry.deadline.serial)?.clock == id { serials.push(entry.deadline.serial) }
-    }
-  }
-
-  serials.sort()
+  serials = @tree.remove(@find(clock))
   serials.map(serial => @take_timer(serial).item)
 }
 
@@ -190,11 +165,11 @@ pub fn Timeline.cancel(edit self, timer: TimerId) -> Item? {
 // Returns how much more has to pass on a timer's own clock, or none if it's no longer waiting.
 pub fn Timeline.time_left(self, timer: TimerId) -> Time? {
   waiting = try @timers.get(timer.serial)
-  @clocks.at(waiting.clock).queue.get(waiting.ticket).due.sub(@reading_of(waiting.clock))
+  @tree.due(waiting.clock, waiting.ticket).sub(@tree.reading(waiting.clock, @now))
 }
 
 // Returns the real time at which the next timer is due, or none if no running clock has a timer.
-pub fn Timeline.next_due(self) -> Time? { @clocks.at(@real_clock.id).queue.first()?.due }
+pub fn Timeline.next_due(self) -> Time? { @tree.first()?.due }
 
 // Lets real time pass, and returns the timers that came due, in order. To change anything at the
 // instant that a timer is due, use `release_next`.
@@ -214,7 +189,7 @@ pub fn Timeline.release_next(edit self, until: any AsTime) -> Due<Item>? fails P
 }
 
 fn Timeline.step_toward(edit self, until: Time) -> Due<Item>? {
-  if @clocks.at(@real_clock.id).queue.first() is some(first) and first.due.compare(until) <= 0 {
+  if @tree.first() is some(first) and first.due.compare(until) <= 0 {
     @now = first.due
     return @release(first.serial)
   }
@@ -226,33 +201,22 @@ fn Timeline.step_toward(edit self, until: Time) -> Due<Item>? {
 fn Timeline.set_pace(edit self, clock: ClockId, speed: Speed, is_paused: Bool) fails Problem {
   parent = @parent(clock) else fail Problem.real_clock_is_fixed
   parent_reading = @reading(parent)
-  edit node = @clocks.at(clock.id)
-  node.dial = Dial(node.dial.reading_at(parent_reading), parent_reading, speed, is_paused)
-  @update_above(clock.id)
+  reading = @tree.dial(clock.id).reading_at(parent_reading)
+  @tree.set_dial(clock.id, Dial(reading, parent_reading, speed, is_paused))
 }
 
-// Takes a clock out of the tree, and its deadline out of the queues above it.
-fn Timeline.detach(edit self, id: Id<Node>) {
-  parent = @children.remove_member(id) else panic("only the real clock has no parent")
-  ticket = @clocks.at(id).ticket.take() else return
-  _ = @clocks.at(parent).queue.remove(ticket)
-  @update_above(parent)
-}
-
-fn Timeline.add_timer(edit self, clock: Id<Node>, take due: Time, take item: Item) -> TimerId {
+fn Timeline.add_timer(edit self, clock: NodeId, take due: Time, take item: Item) -> TimerId {
   serial = @next_serial
   @next_serial += 1
-  ticket = @clocks.at(clock).queue.add(Deadline { due, serial })
+  ticket = @tree.add_timer(clock, Deadline { due, serial })
   @timers[serial] = Timer { item, clock, ticket }
-  @update_above(clock)
   TimerId { serial }
 }
 
 // Takes a waiting timer out of the timeline, whether it's due or canceled.
 fn Timeline.release(edit self, serial: Int) -> Due<Item> {
   Timer { item, clock, ticket } = @take_timer(serial)
-  deadline = @clocks.at(clock).queue.remove(ticket)
-  @update_above(clock)
+  deadline = @tree.remove_timer(clock, ticket)
   Due {
     item,
     timer: TimerId { serial },
@@ -266,58 +230,7 @@ fn Timeline.take_timer(edit self, serial: Int) -> Timer<Item> {
   @timers.swap_remove(serial) else panic("a timer in a queue is waiting")
 }
 
-// Brings the queues above a clock up to date, after a change to its dial or its queue.
-fn Timeline.update_above(edit self, start: Id<Node>) {
-  var id = start
-  while @children.owner_of(id) is some(parent) {
-    deadline = @clocks.at(id).deadline_for_parent()
-    ticket = @clocks.at(id).ticket
-    edit queue = @clocks.at(parent).queue
-    match (ticket, deadline) {
-      (none, none) => return
-      (none, some(added)) => {
-        new_ticket = queue.add(added)
-        @clocks.at(id).ticket = new_ticket
-      }
-      (some(held), some(changed)) => {
-        if queue.get(held) == changed { return }
-        queue.change(held, changed)
-      }
-      (some(held), none) => {
-        _ = queue.remove(held)
-        @clocks.at(id).ticket = none
-      }
-    }
-
-    id = parent
-  }
-}
-
-// Returns the first deadline at or beneath this clock, in its parent's time. A clock that isn't
-// running has none, which is how it holds back every timer beneath it.
-fn Node.deadline_for_parent(self) -> Deadline? {
-  first = try @queue.first()
-  Deadline { due: try @dial.parent_at(first.due), serial: first.serial }
-}
-
-fn Timeline.find(self, clock: ClockId) -> Id<Node> {
-  if not @clocks.has(clock.id) { fail Problem.no_such_clock }
+fn Timeline.find(self, clock: ClockId) -> NodeId {
+  if not @tree.has(clock.id) { fail Problem.no_such_clock }
   clock.id
-}
-
-fn Timeline.reading_of(self, clock: Id<Node>) -> Time {
-  var reading = @now
-  for id in reverse @path_up(clock) { reading = @clocks.at(id).dial.reading_at(reading) }
-  reading
-}
-
-// Lists a clock and the clocks above it, leaving out the real clock.
-fn Timeline.path_up(self, start: Id<Node>) -> List<Id<Node>> {
-  var path = List<Id<Node>>(), id = start
-  while @children.owner_of(id) is some(parent) {
-    path.push(id)
-    id = parent
-  }
-
-  path
 }
