@@ -4,10 +4,13 @@
 pub module
 
 import ./core/dial { Dial }
+import ./core/fraction
 import ./core/queue { Deadline, Ticket }
 import ./core/ratio
 import ./core/tree { NodeId, Tree }
 import ./core/units
+
+pub type Fraction = fraction.Fraction
 
 pub type Time = units.Time
 pub trait AsTime = units.AsTime
@@ -64,12 +67,21 @@ pub type Timeline<Item: Owned> {
   timers: Map<Int, Timer<Item>> = Map(),
   next_serial: Int = 0,
 }
+  // The clocks form one tree, with the real clock at its top.
+  claim @tree.is_valid() and @real_clock.id == @tree.root
   // A call that's refused changes nothing.
   claim every pub method {
     if fails { identical(self, old self) }
   }
+  // Only these calls add, change or remove a clock.
+  claim every pub method except [add_clock, pause, resume, set_speed, set_parent, remove_clock] {
+    identical(@tree.shape, old @tree.shape)
+  }
 
 pub fn Timeline.new() -> Timeline<Item> {
+  claim result.now.value().top == 0
+  claim every clock: ClockId { result.has(clock) == (clock == result.real_clock) }
+
   tree = Tree()
   Timeline { now: Time.of(0s), real_clock: ClockId { id: tree.root }, tree }
 }
@@ -77,53 +89,100 @@ pub fn Timeline.new() -> Timeline<Item> {
 // Adds a running clock that reads zero now.
 pub fn Timeline.add_clock(edit self, parent: ClockId, speed: Speed = Speed.of(1)) -> ClockId
     fails Problem {
+  claim succeeds == (old self).has(parent)
+  claim if succeeds {
+    not (old self).has(result)
+      and @is_changed(old self, result, Setting { parent, speed, is_paused: false })
+  }
+
   dial = Dial(Time.of(0s), @reading(parent), speed, is_paused: false)
   ClockId { id: @tree.add(parent.id, dial) }
 }
 
 pub fn Timeline.reading(self, clock: ClockId) -> Time fails Problem {
+  claim succeeds == @has(clock)
+  claim if succeeds { result.value().equals(@reads(clock)) }
+
   @tree.reading(@find(clock), @now)
 }
 
 // Returns none for the real clock.
 pub fn Timeline.parent(self, clock: ClockId) -> ClockId? fails Problem {
+  claim succeeds == @has(clock)
+  claim if succeeds { result == @setting(clock)?.parent }
+
   ClockId { id: try @tree.parent(@find(clock)) }
 }
 
 // Returns the clock's own speed, which it keeps while it's paused.
 pub fn Timeline.speed(self, clock: ClockId) -> Speed fails Problem {
+  claim succeeds == @has(clock)
+  claim if @setting(clock) is some(setting) { succeeds and result == setting.speed }
+
   @tree.dial(@find(clock)).speed
 }
 
 // Whether this clock itself has been paused. See also `is_running`.
 pub fn Timeline.is_paused(self, clock: ClockId) -> Bool fails Problem {
+  claim succeeds == @has(clock)
+  claim if @setting(clock) is some(setting) { succeeds and result == setting.is_paused }
+
   @tree.dial(@find(clock)).is_paused
 }
 
 // Whether the clock moves with real time: neither it nor any clock above it is paused or at
 // speed 0.
 pub fn Timeline.is_running(self, clock: ClockId) -> Bool fails Problem {
+  claim succeeds == @has(clock)
+  claim if succeeds { result == @tree.shape.is_running(clock.id) }
+
   @tree.is_running(@find(clock))
 }
 
 // Stops a clock and everything beneath it. Pauses aren't counted, so one `resume` undoes them all.
 pub fn Timeline.pause(edit self, clock: ClockId) fails Problem {
+  claim if (old self).setting(clock) is some(was) {
+    succeeds and @is_changed(old self, clock, Setting { ..was, is_paused: true })
+  } else {
+    fails
+  }
+
   @set_pace(clock, @speed(clock), is_paused: true)
 }
 
 // Undoes this clock's own pause. A clock beneath it that was paused itself stays paused.
 pub fn Timeline.resume(edit self, clock: ClockId) fails Problem {
+  claim if (old self).setting(clock) is some(was) {
+    succeeds and @is_changed(old self, clock, Setting { ..was, is_paused: false })
+  } else {
+    fails
+  }
+
   @set_pace(clock, @speed(clock), is_paused: false)
 }
 
 // Changes a clock's speed from now on. If it's paused, it stays paused.
 pub fn Timeline.set_speed(edit self, clock: ClockId, speed: Speed) fails Problem {
+  claim if (old self).setting(clock) is some(was) {
+    succeeds and @is_changed(old self, clock, Setting { ..was, speed })
+  } else {
+    fails
+  }
+
   @set_pace(clock, speed, @is_paused(clock))
 }
 
 // Moves a clock, with its timers and all that's beneath it. It keeps its reading, its pause and its
 // speed, which is now a ratio of the new parent's pace.
 pub fn Timeline.set_parent(edit self, clock: ClockId, parent: ClockId) fails Problem {
+  claim succeeds
+    == ((old self).setting(clock) is not none
+      and (old self).has(parent)
+      and not (old self).is_within(parent, clock))
+  claim if succeeds and (old self).setting(clock) is some(was) {
+    @is_changed(old self, clock, Setting { ..was, parent })
+  }
+
   if clock == @real_clock { fail Problem.real_clock_is_fixed }
   if @tree.is_within(@find(parent), clock.id) { fail Problem.beneath_itself }
   dial = Dial(@reading(clock), @reading(parent), @speed(clock), @is_paused(clock))
@@ -133,6 +192,9 @@ pub fn Timeline.set_parent(edit self, clock: ClockId, parent: ClockId) fails Pro
 // Removes a clock and all that's beneath it. Returns the items of the timers that were waiting
 // there, in the order they were set.
 pub fn Timeline.remove_clock(edit self, clock: ClockId) -> List<Item> fails Problem {
+  claim succeeds == ((old self).setting(clock) is not none)
+  claim if succeeds { @tree.shape.is_pruned(old @tree.shape, clock.id) }
+
   if clock == @real_clock { fail Problem.real_clock_is_fixed }
   serials = @tree.remove(@find(clock))
   serials.map(serial => @take_timer(serial).item)
@@ -177,7 +239,12 @@ pub fn Timeline.advance(edit self, elapsed: any AsTime) -> List<Due<Item>> fails
   if elapsed.as_time().compare(0s) < 0 { fail Problem.in_the_past }
   until = @now.add(elapsed)
   var released = List<Due<Item>>()
-  while @step_toward(until) is some(due) { released.push(due) }
+  while @step_toward(until) is some(due) {
+    invariant identical(@tree.shape, old @tree.shape)
+
+    released.push(due)
+  }
+
   released
 }
 
@@ -189,6 +256,8 @@ pub fn Timeline.release_next(edit self, until: any AsTime) -> Due<Item>? fails P
 }
 
 fn Timeline.step_toward(edit self, until: Time) -> Due<Item>? {
+  claim identical(@tree.shape, old @tree.shape)
+
   if @tree.first() is some(first) and first.due.compare(until) <= 0 {
     @now = first.due
     return @release(first.serial)
@@ -199,6 +268,12 @@ fn Timeline.step_toward(edit self, until: Time) -> Due<Item>? {
 }
 
 fn Timeline.set_pace(edit self, clock: ClockId, speed: Speed, is_paused: Bool) fails Problem {
+  claim if (old self).setting(clock) is some(was) {
+    succeeds and @is_changed(old self, clock, Setting { ..was, speed, is_paused })
+  } else {
+    fails
+  }
+
   parent = @parent(clock) else fail Problem.real_clock_is_fixed
   parent_reading = @reading(parent)
   reading = @tree.dial(clock.id).reading_at(parent_reading)
@@ -206,6 +281,10 @@ fn Timeline.set_pace(edit self, clock: ClockId, speed: Speed, is_paused: Bool) f
 }
 
 fn Timeline.add_timer(edit self, clock: NodeId, take due: Time, take item: Item) -> TimerId {
+  proved require @tree.shape.has(clock)
+
+  claim identical(@tree.shape, old @tree.shape)
+
   serial = @next_serial
   @next_serial += 1
   ticket = @tree.add_timer(clock, Deadline { due, serial })
@@ -215,6 +294,8 @@ fn Timeline.add_timer(edit self, clock: NodeId, take due: Time, take item: Item)
 
 // Takes a waiting timer out of the timeline, whether it's due or canceled.
 fn Timeline.release(edit self, serial: Int) -> Due<Item> {
+  claim identical(@tree.shape, old @tree.shape)
+
   Timer { item, clock, ticket } = @take_timer(serial)
   deadline = @tree.remove_timer(clock, ticket)
   Due {
@@ -233,4 +314,42 @@ fn Timeline.take_timer(edit self, serial: Int) -> Timer<Item> {
 fn Timeline.find(self, clock: ClockId) -> NodeId {
   if not @tree.has(clock.id) { fail Problem.no_such_clock }
   clock.id
+}
+
+// The claims above are written in terms of these definitions, which are never compiled.
+
+spec fn Timeline.has(self, clock: ClockId) -> Bool { @tree.shape.has(clock.id) }
+
+spec fn Timeline.is_within(self, clock: ClockId, top: ClockId) -> Bool {
+  @tree.shape.is_within(clock.id, top.id)
+}
+
+// What a clock reads now.
+spec fn Timeline.reads(self, clock: ClockId) -> Fraction {
+  @tree.shape.reading(clock.id, @now.value())
+}
+
+// What a caller can choose about a clock.
+spec data Setting { parent: ClockId, speed: Speed, is_paused: Bool }
+
+// Returns none for the real clock, and for one that isn't in the timeline.
+spec fn Timeline.setting(self, clock: ClockId) -> Setting? {
+  link = try @tree.shape.link(clock.id)
+  Setting {
+    parent: ClockId { id: link.parent },
+    speed: link.dial.speed,
+    is_paused: link.dial.is_paused,
+  }
+}
+
+// Whether the clocks are those of `before`, except that one has this setting.
+spec fn Timeline.is_changed(
+  self,
+  before: Timeline<Item>,
+  clock: ClockId,
+  setting: Setting,
+) -> Bool {
+  @setting(clock) == setting
+    and @tree.shape.link(clock.id) is some(link)
+    and @tree.shape.is_relinked(before.tree.shape, clock.id, link)
 }

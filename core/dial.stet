@@ -1,6 +1,6 @@
 // How one clock's reading follows its parent's.
 
-import ./fraction { Fraction }
+import ./fraction { Fraction, compares_alike }
 import ./ratio { Ratio }
 import ./units { Speed, Time }
 
@@ -51,4 +51,27 @@ internal spec fn Dial.rate(self) -> Fraction {
 
 internal spec fn Dial.shows(self, parent: Fraction) -> Fraction {
   @offset.value().plus(@rate().times(parent))
+}
+
+// A clock that runs keeps its parent's readings in order, and one that doesn't shows them all
+// alike.
+internal proof fn shows_in_order(dial: Dial, a: Fraction, b: Fraction) {
+  claim dial.shows(a).equals(dial.shows(b)) == (dial.rate().top == 0 or a.equals(b))
+  claim dial.shows(a).is_below(dial.shows(b)) == (dial.rate().top > 0 and a.is_below(b))
+
+  (x, y) = (dial.shows(a), dial.shows(b))
+  scale = dial.offset.value().bottom * dial.offset.value().bottom * dial.rate().bottom
+  prove scale > 0 and dial.rate().top >= 0
+  prove x.top * y.bottom - y.top * x.bottom
+    == scale * dial.rate().top * (a.top * b.bottom - b.top * a.bottom)
+}
+
+// What a dial shows doesn't depend on how its parent's reading is written.
+internal proof fn shows_alike(dial: Dial, parent: Fraction, alike: Fraction, shown: Fraction) {
+  require parent.equals(alike), shown.equals(dial.shows(parent))
+
+  claim shown.equals(dial.shows(alike))
+
+  shows_in_order(dial, parent, alike)
+  compares_alike(shown, dial.shows(parent), dial.shows(alike))
 }

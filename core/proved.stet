@@ -1,7 +1,7 @@
 // Laws about a clock and its parent. Each is a function that makes the real calls, and is only here
 // for its proof.
 
-import ./dial { Dial }
+import ./dial { Dial, shows_in_order }
 import ./fraction { Fraction, compares_alike, subtracts_alike }
 import ./units { Speed, Time }
 
@@ -61,15 +61,4 @@ proof fn offset_cancels(offset: Fraction, rate: Fraction, a: Fraction, b: Fracti
   scale = offset.bottom * offset.bottom * rate.bottom
   prove moved.top == scale * expected.top
   prove moved.bottom == scale * expected.bottom
-}
-
-proof fn shows_in_order(dial: Dial, a: Fraction, b: Fraction) {
-  claim dial.shows(a).equals(dial.shows(b)) == (dial.rate().top == 0 or a.equals(b))
-  claim dial.shows(a).is_below(dial.shows(b)) == (dial.rate().top > 0 and a.is_below(b))
-
-  (x, y) = (dial.shows(a), dial.shows(b))
-  scale = dial.offset.value().bottom * dial.offset.value().bottom * dial.rate().bottom
-  prove scale > 0 and dial.rate().top >= 0
-  prove x.top * y.bottom - y.top * x.bottom
-    == scale * dial.rate().top * (a.top * b.bottom - b.top * a.bottom)
 }

@@ -97,7 +97,7 @@ pub Time is Shown {
 }
 
 // The number of microseconds, for claims.
-internal spec fn Time.value(self) -> Fraction { @micros.value() }
+pub spec fn Time.value(self) -> Fraction { @micros.value() }
 
 // How fast a clock runs, as a ratio of its parent's pace.
 pub type Speed { internal ratio: Ratio } where ratio.sign() >= 0
