@@ -3,20 +3,25 @@
 
 pub module
 
-import ./core/dial { Dial }
-import ./core/fraction
+import ./core/dial { Dial, shows_alike }
+import ./core/fraction { compares_alike }
 import ./core/queue { Deadline, Ticket }
 import ./core/ratio
+import ./core/shape {
+  moves_at_its_rate, pruning_keeps_readings, reads_in_order, relinking_keeps_readings,
+  runs_only_if_all_above_do,
+}
 import ./core/tree { NodeId, Tree }
 import ./core/units
-
-pub type Fraction = fraction.Fraction
 
 pub type Time = units.Time
 pub trait AsTime = units.AsTime
 pub type Speed = units.Speed
 pub type Numerator = units.Numerator
 pub type Divisor = ratio.Divisor
+
+// The exact value of a Time or a Speed, which only claims can use.
+pub type Fraction = fraction.Fraction
 
 // Refers to a clock. Use it only with the timeline that it came from, or a later copy of that.
 pub type ClockId { id: NodeId }
@@ -73,6 +78,8 @@ pub type Timeline<Item: Owned> {
   claim every pub method {
     if fails { identical(self, old self) }
   }
+  // No change makes any clock's reading jump.
+  claim every pub method except [advance, release_next] { @reads_as(old self) }
   // Only these calls add, change or remove a clock.
   claim every pub method except [add_clock, pause, resume, set_speed, set_parent, remove_clock] {
     identical(@tree.shape, old @tree.shape)
@@ -95,8 +102,14 @@ pub fn Timeline.add_clock(edit self, parent: ClockId, speed: Speed = Speed.of(1)
       and @is_changed(old self, result, Setting { parent, speed, is_paused: false })
   }
 
-  dial = Dial(Time.of(0s), @reading(parent), speed, is_paused: false)
-  ClockId { id: @tree.add(parent.id, dial) }
+  claim if succeeds { @reads(result).top == 0 }
+
+  dial = @dial_under(@find(parent), Time.of(0s), speed, is_paused: false)
+  spec kept = dial
+  id = @tree.add(parent.id, dial)
+  proof relinking_keeps_readings(@tree.shape, old @tree.shape, id, @now.value())
+  proof shows_alike(kept, (old self).reads(parent), @reads(parent), Fraction { top: 0, bottom: 1 })
+  ClockId { id }
 }
 
 pub fn Timeline.reading(self, clock: ClockId) -> Time fails Problem {
@@ -185,8 +198,11 @@ pub fn Timeline.set_parent(edit self, clock: ClockId, parent: ClockId) fails Pro
 
   if clock == @real_clock { fail Problem.real_clock_is_fixed }
   if @tree.is_within(@find(parent), clock.id) { fail Problem.beneath_itself }
-  dial = Dial(@reading(clock), @reading(parent), @speed(clock), @is_paused(clock))
+  reading = @reading(clock)
+  dial = @dial_under(parent.id, reading, @speed(clock), @is_paused(clock))
+  proof compares_alike(reading.value(), @reads(clock), dial.shows(@reads(parent)))
   @tree.move(clock.id, parent.id, dial)
+  proof relinking_keeps_readings(@tree.shape, old @tree.shape, clock.id, @now.value())
 }
 
 // Removes a clock and all that's beneath it. Returns the items of the timers that were waiting
@@ -197,6 +213,7 @@ pub fn Timeline.remove_clock(edit self, clock: ClockId) -> List<Item> fails Prob
 
   if clock == @real_clock { fail Problem.real_clock_is_fixed }
   serials = @tree.remove(@find(clock))
+  proof pruning_keeps_readings(@tree.shape, old @tree.shape, clock.id, @now.value())
   serials.map(serial => @take_timer(serial).item)
 }
 
@@ -236,6 +253,10 @@ pub fn Timeline.next_due(self) -> Time? { @tree.first()?.due }
 // Lets real time pass, and returns the timers that came due, in order. To change anything at the
 // instant that a timer is due, use `release_next`.
 pub fn Timeline.advance(edit self, elapsed: any AsTime) -> List<Due<Item>> fails Problem {
+  claim if succeeds {
+    @keeps_pace_since(old self) and @keeps_pauses_since(old self)
+  }
+
   if elapsed.as_time().compare(0s) < 0 { fail Problem.in_the_past }
   until = @now.add(elapsed)
   var released = List<Due<Item>>()
@@ -245,14 +266,22 @@ pub fn Timeline.advance(edit self, elapsed: any AsTime) -> List<Due<Item>> fails
     released.push(due)
   }
 
+  proof clocks_follow(self, old self)
+
   released
 }
 
 // Lets real time pass until the next timer is due, and returns that timer. If none is due by the
 // real time `until`, it stops there and returns none.
 pub fn Timeline.release_next(edit self, until: any AsTime) -> Due<Item>? fails Problem {
+  claim if succeeds {
+    @keeps_pace_since(old self) and @keeps_pauses_since(old self)
+  }
+
   if @now.compare(until) > 0 { fail Problem.in_the_past }
-  @step_toward(until.as_time())
+  due = @step_toward(until.as_time())
+  proof clocks_follow(self, old self)
+  due
 }
 
 fn Timeline.step_toward(edit self, until: Time) -> Due<Item>? {
@@ -274,10 +303,30 @@ fn Timeline.set_pace(edit self, clock: ClockId, speed: Speed, is_paused: Bool) f
     fails
   }
 
+  claim @reads_as(old self)
+
   parent = @parent(clock) else fail Problem.real_clock_is_fixed
   parent_reading = @reading(parent)
   reading = @tree.dial(clock.id).reading_at(parent_reading)
-  @tree.set_dial(clock.id, Dial(reading, parent_reading, speed, is_paused))
+  dial = Dial(reading, parent_reading, speed, is_paused)
+  proof shows_alike(@tree.dial(clock.id), parent_reading.value(), @reads(parent), reading.value())
+  proof shows_alike(dial, parent_reading.value(), @reads(parent), reading.value())
+  proof compares_alike(reading.value(), @reads(clock), dial.shows(@reads(parent)))
+  @tree.set_dial(clock.id, dial)
+  proof relinking_keeps_readings(@tree.shape, old @tree.shape, clock.id, @now.value())
+}
+
+// Returns the dial that shows `reading` now, if it's put beneath `parent`.
+fn Timeline.dial_under(self, parent: NodeId, reading: Time, speed: Speed, is_paused: Bool) -> Dial {
+  proved require @tree.shape.has(parent)
+
+  claim reading.value().equals(result.shows(@tree.shape.reading(parent, @now.value())))
+  claim result.speed == speed and result.is_paused == is_paused
+
+  above = @tree.reading(parent, @now)
+  dial = Dial(reading, above, speed, is_paused)
+  proof shows_alike(dial, above.value(), @tree.shape.reading(parent, @now.value()), reading.value())
+  dial
 }
 
 fn Timeline.add_timer(edit self, clock: NodeId, take due: Time, take item: Item) -> TimerId {
@@ -352,4 +401,69 @@ spec fn Timeline.is_changed(
   @setting(clock) == setting
     and @tree.shape.link(clock.id) is some(link)
     and @tree.shape.is_relinked(before.tree.shape, clock.id, link)
+}
+
+// Whether real time, and every clock that's in both, reads what it did in `before`.
+spec fn Timeline.reads_as(self, before: Timeline<Item>) -> Bool {
+  @now == before.now and @tree.shape.reads_as(before.tree.shape, @now.value())
+}
+
+// Whether each clock that isn't paused has moved by exactly its speed times what its parent has.
+spec fn Timeline.keeps_pace_since(self, before: Timeline<Item>) -> Bool {
+  every clock: ClockId {
+    if @setting(clock) is some(setting) and not setting.is_paused {
+      parent_moved = @reads(setting.parent).minus(before.reads(setting.parent))
+      @reads(clock).minus(before.reads(clock)).equals(setting.speed.value().times(parent_moved))
+    }
+  }
+}
+
+// Whether every clock that's held by a pause has stood still.
+spec fn Timeline.keeps_pauses_since(self, before: Timeline<Item>) -> Bool {
+  every clock: ClockId {
+    if @is_held(clock) { @reads(clock).equals(before.reads(clock)) }
+  }
+}
+
+// Whether a clock is paused, or is anywhere beneath one that is.
+spec fn Timeline.is_held(self, clock: ClockId) -> Bool {
+  any top: ClockId { @is_within(clock, top) and @setting(top)?.is_paused == true }
+}
+
+proof fn held_clocks_stop<Item: Owned>(timeline: Timeline<Item>, clock: ClockId) {
+  claim if timeline.is_held(clock) { not timeline.tree.shape.is_running(clock.id) }
+
+  prove every top: ClockId {
+    if timeline.is_within(clock, top) and timeline.setting(top)?.is_paused == true {
+      not timeline.tree.shape.is_running(clock.id)
+    }
+  } by {
+    runs_only_if_all_above_do(timeline.tree.shape, clock.id, top.id)
+  }
+}
+
+proof fn clocks_follow<Item: Owned>(after: Timeline<Item>, before: Timeline<Item>) {
+  require identical(after.tree.shape, before.tree.shape)
+
+  claim after.keeps_pace_since(before), after.keeps_pauses_since(before)
+
+  shape = after.tree.shape
+  (start, end) = (before.now.value(), after.now.value())
+  prove every clock: ClockId {
+    if after.is_held(clock) { after.reads(clock).equals(before.reads(clock)) }
+  } by {
+    held_clocks_stop(after, clock)
+    reads_in_order(shape, clock.id, end, start)
+  }
+
+  prove every clock: ClockId {
+    if after.setting(clock) is some(setting) and not setting.is_paused {
+      parent_moved = after.reads(setting.parent).minus(before.reads(setting.parent))
+      after.reads(clock)
+        .minus(before.reads(clock))
+        .equals(setting.speed.value().times(parent_moved))
+    }
+  } by {
+    moves_at_its_rate(shape, clock.id, start, end)
+  }
 }

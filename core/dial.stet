@@ -49,7 +49,7 @@ internal spec fn Dial.rate(self) -> Fraction {
   if @is_paused { Fraction { top: 0, bottom: 1 } } else { @speed.ratio.value() }
 }
 
-internal spec fn Dial.shows(self, parent: Fraction) -> Fraction {
+pub spec fn Dial.shows(self, parent: Fraction) -> Fraction {
   @offset.value().plus(@rate().times(parent))
 }
 
@@ -67,7 +67,7 @@ internal proof fn shows_in_order(dial: Dial, a: Fraction, b: Fraction) {
 }
 
 // What a dial shows doesn't depend on how its parent's reading is written.
-internal proof fn shows_alike(dial: Dial, parent: Fraction, alike: Fraction, shown: Fraction) {
+pub proof fn shows_alike(dial: Dial, parent: Fraction, alike: Fraction, shown: Fraction) {
   require parent.equals(alike), shown.equals(dial.shows(parent))
 
   claim shown.equals(dial.shows(alike))

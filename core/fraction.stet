@@ -56,3 +56,14 @@ pub proof fn rounds_alike(a: Fraction, alike: Fraction, whole: Int, rounding: Ro
 
   claim alike.rounds_to(whole, rounding)
 }
+
+// How far a line moves doesn't depend on where it starts.
+pub proof fn offset_cancels(offset: Fraction, rate: Fraction, a: Fraction, b: Fraction) {
+  claim offset.plus(rate.times(b)).minus(offset.plus(rate.times(a))).equals(rate.times(b.minus(a)))
+
+  moved = offset.plus(rate.times(b)).minus(offset.plus(rate.times(a)))
+  expected = rate.times(b.minus(a))
+  scale = offset.bottom * offset.bottom * rate.bottom
+  prove moved.top == scale * expected.top
+  prove moved.bottom == scale * expected.bottom
+}

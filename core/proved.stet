@@ -2,7 +2,7 @@
 // for its proof.
 
 import ./dial { Dial, shows_in_order }
-import ./fraction { Fraction, compares_alike, subtracts_alike }
+import ./fraction { Fraction, compares_alike, offset_cancels, subtracts_alike }
 import ./units { Speed, Time }
 
 // Whatever a clock's new speed, pause or parent, its reading doesn't jump.
@@ -51,14 +51,4 @@ pub fn is_on_time(dial: Dial, due: Time, parent: Time) -> Bool {
   proof compares_alike(dial.shows(parent_due.value()), due.value(), dial.shows(parent.value()))
   proof compares_alike(reading.value(), dial.shows(parent.value()), due.value())
   parent.compare(parent_due).sign() == reading.compare(due).sign()
-}
-
-proof fn offset_cancels(offset: Fraction, rate: Fraction, a: Fraction, b: Fraction) {
-  claim offset.plus(rate.times(b)).minus(offset.plus(rate.times(a))).equals(rate.times(b.minus(a)))
-
-  moved = offset.plus(rate.times(b)).minus(offset.plus(rate.times(a)))
-  expected = rate.times(b.minus(a))
-  scale = offset.bottom * offset.bottom * rate.bottom
-  prove moved.top == scale * expected.top
-  prove moved.bottom == scale * expected.bottom
 }

@@ -2,8 +2,8 @@
 // any real time. It has no queues, and none of it is compiled.
 
 import idmap { Id }
-import ./dial { Dial }
-import ./fraction { Fraction }
+import ./dial { Dial, shows_alike, shows_in_order }
+import ./fraction { Fraction, offset_cancels }
 import ./tree { Node, NodeId }
 
 pub data Link { parent: NodeId, dial: Dial }
@@ -76,6 +76,13 @@ pub spec fn Shape.is_pruned(self, before: Shape, top: NodeId) -> Bool {
   }
 }
 
+// Whether every clock that's also in `before` reads the same there, at the real time `now`.
+pub spec fn Shape.reads_as(self, before: Shape, now: Fraction) -> Bool {
+  every id: NodeId {
+    if @has(id) and before.has(id) { @reading(id, now).equals(before.reading(id, now)) }
+  }
+}
+
 // Adds a clock, or gives one a new parent or dial.
 pub spec fn Shape.with_link(self, id: NodeId, link: Link) -> Shape {
   require id != @root, @has(link.parent), not @is_within(link.parent, id)
@@ -94,6 +101,100 @@ pub spec fn Shape.without(self, top: NodeId) -> Shape {
   claim result.is_pruned(self, top)
 
   Shape { root: @root, links: @links.filter((id, _) => not @is_within(id, top)), ranks: @ranks }
+}
+
+// If a clock's new link gives it the reading that it had, no clock's reading changes.
+pub proof fn relinking_keeps_readings(after: Shape, before: Shape, id: NodeId, now: Fraction) {
+  require after.link(id) is some(link)
+    and after.is_relinked(before, id, link)
+    and before.has(link.parent)
+    and if before.has(id) {
+      before.reading(id, now).equals(link.dial.shows(before.reading(link.parent, now)))
+    }
+
+  claim after.reads_as(before, now)
+
+  prove every clock: NodeId {
+    if before.has(clock) { after.reading(clock, now).equals(before.reading(clock, now)) }
+  } by {
+    reads_the_same(after, before, clock, now)
+  }
+}
+
+pub proof fn pruning_keeps_readings(after: Shape, before: Shape, top: NodeId, now: Fraction) {
+  require after.is_pruned(before, top)
+
+  claim after.reads_as(before, now)
+
+  prove every clock: NodeId {
+    if after.has(clock) { after.reading(clock, now).equals(before.reading(clock, now)) }
+  } by {
+    reads_the_same(after, before, clock, now)
+  }
+}
+
+// If every new link agrees with the old readings, so does the whole new tree.
+proof fn reads_the_same(after: Shape, before: Shape, id: NodeId, now: Fraction) {
+  require after.root == before.root, after.has(id), before.has(id)
+  require every clock: NodeId {
+    if before.has(clock) and after.link(clock) is some(link) and before.link(clock) != link {
+      before.has(link.parent)
+        and before.reading(clock, now).equals(link.dial.shows(before.reading(link.parent, now)))
+    }
+  }
+
+  decreases after.rank(id)
+
+  claim after.reading(id, now).equals(before.reading(id, now))
+
+  if after.link(id) is some(link) {
+    reads_the_same(after, before, link.parent, now)
+    shows_alike(
+      link.dial,
+      before.reading(link.parent, now),
+      after.reading(link.parent, now),
+      before.reading(id, now),
+    )
+  }
+}
+
+// A clock that runs keeps real times in order, and one that doesn't reads the same at all of them.
+pub proof fn reads_in_order(shape: Shape, id: NodeId, a: Fraction, b: Fraction) {
+  decreases shape.rank(id)
+
+  claim shape.reading(id, a).equals(shape.reading(id, b))
+    == (not shape.is_running(id) or a.equals(b))
+  claim shape.reading(id, a).is_below(shape.reading(id, b))
+    == (shape.is_running(id) and a.is_below(b))
+
+  if shape.link(id) is some(link) {
+    reads_in_order(shape, link.parent, a, b)
+    shows_in_order(link.dial, shape.reading(link.parent, a), shape.reading(link.parent, b))
+  }
+}
+
+pub proof fn moves_at_its_rate(shape: Shape, id: NodeId, a: Fraction, b: Fraction) {
+  claim if shape.link(id) is some(link) {
+    parent_moved = shape.reading(link.parent, b).minus(shape.reading(link.parent, a))
+    shape.reading(id, b).minus(shape.reading(id, a)).equals(link.dial.rate().times(parent_moved))
+  }
+
+  if shape.link(id) is some(link) {
+    offset_cancels(
+      link.dial.offset.value(),
+      link.dial.rate(),
+      shape.reading(link.parent, a),
+      shape.reading(link.parent, b),
+    )
+  }
+}
+
+pub proof fn runs_only_if_all_above_do(shape: Shape, id: NodeId, top: NodeId) {
+  decreases shape.rank(id)
+
+  claim if shape.is_within(id, top) and shape.is_running(id) { shape.is_running(top) }
+
+  if shape.link(id) is some(link) { runs_only_if_all_above_do(shape, link.parent, top) }
 }
 
 // A number for each clock. `raised` adds an amount to those of some clocks.

@@ -108,7 +108,7 @@ pub type Numerator = Int where it >= 0
 
 // `Speed.of(1, 4)` is slow motion, and `Speed.of(2)` is twice as fast as the parent.
 pub fn Speed.of(numerator: Numerator, denominator: Divisor = 1) -> Speed {
-  claim result.ratio.value().equals(Fraction { top: numerator, bottom: denominator })
+  claim result.value().equals(Fraction { top: numerator, bottom: denominator })
 
   Speed { ratio: Ratio.of(numerator, denominator) }
 }
@@ -116,3 +116,6 @@ pub fn Speed.of(numerator: Numerator, denominator: Divisor = 1) -> Speed {
 pub Speed is Shown {
   fn text(self) -> Text { "{@ratio}" }
 }
+
+// The ratio, for claims.
+pub spec fn Speed.value(self) -> Fraction { @ratio.value() }
