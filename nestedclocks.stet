@@ -4,14 +4,14 @@
 pub module
 
 import ./core/dial { Dial, shows_alike }
-import ./core/fraction { compares_alike }
+import ./core/fraction { adds_alike, compares_alike, subtracts_alike }
 import ./core/queue { Deadline, Ticket }
 import ./core/ratio
 import ./core/shape {
   moves_at_its_rate, pruning_keeps_readings, reads_in_order, relinking_keeps_readings,
   runs_only_if_all_above_do,
 }
-import ./core/tree { NodeId, Tree }
+import ./core/tree { Alarm, NodeId, Tree }
 import ./core/units
 
 pub type Time = units.Time
@@ -74,12 +74,32 @@ pub type Timeline<Item: Owned> {
 }
   // The clocks form one tree, with the real clock at its top.
   claim @tree.is_valid() and @real_clock.id == @tree.root
+  // The tree has just the timers that are waiting.
+  claim every serial: Int {
+    match (@timers.get(serial), @tree.alarms.get(serial)) {
+      (some(timer), some(alarm)) =>
+        timer.clock == alarm.clock and timer.ticket == alarm.ticket and serial < @next_serial
+      (none, none) => true
+      else => false
+    }
+  }
   // A call that's refused changes nothing.
   claim every pub method {
     if fails { identical(self, old self) }
   }
   // No change makes any clock's reading jump.
   claim every pub method except [advance, release_next] { @reads_as(old self) }
+  // A timer's id is never given out again.
+  claim every pub method { @next_serial >= old @next_serial }
+  // Only these calls add or remove a timer.
+  claim every pub method except [
+    set_timer,
+    set_timer_at,
+    cancel,
+    remove_clock,
+    advance,
+    release_next,
+  ] { @has_timers_of(old self) }
   // Only these calls add, change or remove a clock.
   claim every pub method except [add_clock, pause, resume, set_speed, set_parent, remove_clock] {
     identical(@tree.shape, old @tree.shape)
@@ -88,6 +108,7 @@ pub type Timeline<Item: Owned> {
 pub fn Timeline.new() -> Timeline<Item> {
   claim result.now.value().top == 0
   claim every clock: ClockId { result.has(clock) == (clock == result.real_clock) }
+  claim every timer: TimerId { result.waiting(timer) is none }
 
   tree = Tree()
   Timeline { now: Time.of(0s), real_clock: ClockId { id: tree.root }, tree }
@@ -210,18 +231,51 @@ pub fn Timeline.set_parent(edit self, clock: ClockId, parent: ClockId) fails Pro
 pub fn Timeline.remove_clock(edit self, clock: ClockId) -> List<Item> fails Problem {
   claim succeeds == ((old self).setting(clock) is not none)
   claim if succeeds { @tree.shape.is_pruned(old @tree.shape, clock.id) }
+  claim if succeeds {
+    every timer: TimerId {
+      if (old self).waiting(timer) is some(was) and (old self).is_within(was.clock, clock) {
+        @waiting(timer) is none
+      } else {
+        @keeps(old self, timer)
+      }
+    }
+  }
 
   if clock == @real_clock { fail Problem.real_clock_is_fixed }
   serials = @tree.remove(@find(clock))
   proof pruning_keeps_readings(@tree.shape, old @tree.shape, clock.id, @now.value())
-  serials.map(serial => @take_timer(serial).item)
+  var items = List<Item>()
+  for at, serial in serials {
+    invariant every other: Int {
+      identical(
+        @timers.get(other),
+        if serials[..at].has(other) { none } else { (old @timers).get(other) },
+      )
+    }
+
+    items.push(take_timer(edit @timers, serial).item)
+  }
+
+  items
 }
 
 // Sets a timer for when `delay` has passed on this clock.
 pub fn Timeline.set_timer(edit self, clock: ClockId, delay: any AsTime, take item: Item) -> TimerId
     fails Problem {
-  if delay.as_time().compare(0s) < 0 { fail Problem.in_the_past }
-  @add_timer(clock.id, @reading(clock).add(delay), item)
+  claim succeeds == ((old self).has(clock) and delay.as_time().value().top >= 0)
+  claim if succeeds { @has_added(old self, result, item) }
+  claim if succeeds {
+    @waiting(result) is some(set)
+      and set.clock == clock
+      and set.due.value().equals(@reads(clock).plus(delay.as_time().value()))
+  }
+
+  length = delay.as_time()
+  if length.compare(0s) < 0 { fail Problem.in_the_past }
+  reading = @reading(clock)
+  due = reading.add(length)
+  proof adds_alike(reading.value(), @reads(clock), length.value(), due.value())
+  @add_timer(clock.id, due, item)
 }
 
 // Sets a timer for when this clock reads `reading`.
@@ -231,20 +285,49 @@ pub fn Timeline.set_timer_at(
   reading: any AsTime,
   take item: Item,
 ) -> TimerId fails Problem {
-  if @reading(clock).compare(reading) > 0 { fail Problem.in_the_past }
-  @add_timer(clock.id, reading.as_time(), item)
+  claim succeeds
+    == ((old self).has(clock) and not reading.as_time().value().is_below((old self).reads(clock)))
+  claim if succeeds { @has_added(old self, result, item) }
+  claim if succeeds {
+    @waiting(result) == Waiting { clock, due: reading.as_time() }
+  }
+
+  (present, due) = (@reading(clock), reading.as_time())
+  proof compares_alike(present.value(), @reads(clock), due.value())
+  if present.compare(due) > 0 { fail Problem.in_the_past }
+  @add_timer(clock.id, due, item)
 }
 
 // Cancels a timer and returns its item, or returns none if it's no longer waiting.
 pub fn Timeline.cancel(edit self, timer: TimerId) -> Item? {
+  claim if result is some(item) {
+    (old self).holds(timer, item)
+  } else {
+    (old self).waiting(timer) is none
+  }
+
+  claim @has_dropped(old self, timer)
+
   if not @timers.has(timer.serial) { return none }
   @release(timer.serial).item
 }
 
 // Returns how much more has to pass on a timer's own clock, or none if it's no longer waiting.
 pub fn Timeline.time_left(self, timer: TimerId) -> Time? {
+  claim if @waiting(timer) is some(set) {
+    result is some(left) and left.value().equals(set.due.value().minus(@reads(set.clock)))
+  } else {
+    result is none
+  }
+
   waiting = try @timers.get(timer.serial)
-  @tree.due(waiting.clock, waiting.ticket).sub(@tree.reading(waiting.clock, @now))
+  due = @tree.due(waiting.clock, waiting.ticket)
+  reading = @tree.reading(waiting.clock, @now)
+  spec exact = @tree.shape.reading(waiting.clock, @now.value())
+  left = due.sub(reading)
+  proof subtracts_alike(due.value(), due.value(), reading.value(), exact)
+  proof compares_alike(left.value(), due.value().minus(reading.value()), due.value().minus(exact))
+  left
 }
 
 // Returns the real time at which the next timer is due, or none if no running clock has a timer.
@@ -261,7 +344,7 @@ pub fn Timeline.advance(edit self, elapsed: any AsTime) -> List<Due<Item>> fails
   until = @now.add(elapsed)
   var released = List<Due<Item>>()
   while @step_toward(until) is some(due) {
-    invariant identical(@tree.shape, old @tree.shape)
+    invariant identical(@tree.shape, old @tree.shape) and @next_serial == old @next_serial
 
     released.push(due)
   }
@@ -304,6 +387,7 @@ fn Timeline.set_pace(edit self, clock: ClockId, speed: Speed, is_paused: Bool) f
   }
 
   claim @reads_as(old self)
+  claim @has_timers_of(old self)
 
   parent = @parent(clock) else fail Problem.real_clock_is_fixed
   parent_reading = @reading(parent)
@@ -333,6 +417,8 @@ fn Timeline.add_timer(edit self, clock: NodeId, take due: Time, take item: Item)
   proved require @tree.shape.has(clock)
 
   claim identical(@tree.shape, old @tree.shape)
+  claim @has_added(old self, result, item),
+    @waiting(result) == Waiting { clock: ClockId { id: clock }, due }
 
   serial = @next_serial
   @next_serial += 1
@@ -344,20 +430,17 @@ fn Timeline.add_timer(edit self, clock: NodeId, take due: Time, take item: Item)
 // Takes a waiting timer out of the timeline, whether it's due or canceled.
 fn Timeline.release(edit self, serial: Int) -> Due<Item> {
   claim identical(@tree.shape, old @tree.shape)
+  claim @has_dropped(old self, result.timer), (old self).holds(result.timer, result.item)
+  claim (old self).waiting(result.timer) == Waiting { clock: result.clock, due: result.reading }
+  claim result.timer.serial == serial and result.real_time == @now
 
-  Timer { item, clock, ticket } = @take_timer(serial)
-  deadline = @tree.remove_timer(clock, ticket)
-  Due {
-    item,
-    timer: TimerId { serial },
-    clock: ClockId { id: clock },
-    reading: deadline.due,
-    real_time: @now,
-  }
+  Timer { item, clock, ticket } = take_timer(edit @timers, serial)
+  reading = @tree.remove_timer(proof_only(serial), clock, ticket)
+  Due { item, timer: TimerId { serial }, clock: ClockId { id: clock }, reading, real_time: @now }
 }
 
-fn Timeline.take_timer(edit self, serial: Int) -> Timer<Item> {
-  @timers.swap_remove(serial) else panic("a timer in a queue is waiting")
+fn take_timer<Item: Owned>(edit timers: Map<Int, Timer<Item>>, serial: Int) -> Timer<Item> {
+  timers.swap_remove(serial) else panic("a timer in a queue is waiting")
 }
 
 fn Timeline.find(self, clock: ClockId) -> NodeId {
@@ -401,6 +484,41 @@ spec fn Timeline.is_changed(
   @setting(clock) == setting
     and @tree.shape.link(clock.id) is some(link)
     and @tree.shape.is_relinked(before.tree.shape, clock.id, link)
+}
+
+// A timer's clock, and the reading that it's set for.
+spec data Waiting { clock: ClockId, due: Time }
+
+// Returns none if the timer isn't waiting.
+spec fn Timeline.waiting(self, timer: TimerId) -> Waiting? {
+  alarm = try @tree.alarms.get(timer.serial)
+  Waiting { clock: ClockId { id: alarm.clock }, due: alarm.due }
+}
+
+spec fn Timeline.holds(self, timer: TimerId, item: Item) -> Bool {
+  @timers.get(timer.serial) is some(found) and identical(found.item, item)
+}
+
+// Whether a timer, with its item, is as it was in `before`.
+spec fn Timeline.keeps(self, before: Timeline<Item>, timer: TimerId) -> Bool {
+  @waiting(timer) == before.waiting(timer)
+    and identical(@timers.get(timer.serial), before.timers.get(timer.serial))
+}
+
+spec fn Timeline.has_timers_of(self, before: Timeline<Item>) -> Bool {
+  identical(@timers, before.timers) and identical(@tree.alarms, before.tree.alarms)
+}
+
+// Whether the timers are those of `before`, and one more, which has the next id and holds `item`.
+spec fn Timeline.has_added(self, before: Timeline<Item>, timer: TimerId, item: Item) -> Bool {
+  timer.serial == before.next_serial
+    and @holds(timer, item)
+    and every other: TimerId { other == timer or @keeps(before, other) }
+}
+
+// Whether the timers are those of `before`, without this one.
+spec fn Timeline.has_dropped(self, before: Timeline<Item>, timer: TimerId) -> Bool {
+  @waiting(timer) is none and every other: TimerId { other == timer or @keeps(before, other) }
 }
 
 // Whether real time, and every clock that's in both, reads what it did in `before`.

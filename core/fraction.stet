@@ -50,6 +50,17 @@ pub proof fn subtracts_alike(a: Fraction, like_a: Fraction, b: Fraction, like_b:
   claim a.minus(b).equals(like_a.minus(like_b))
 }
 
+// Nor does a sum.
+pub proof fn adds_alike(a: Fraction, alike: Fraction, other: Fraction, sum: Fraction) {
+  require a.equals(alike), sum.equals(a.plus(other))
+
+  claim sum.equals(alike.plus(other))
+
+  prove a.plus(other).equals(alike.plus(other))
+
+  compares_alike(sum, a.plus(other), alike.plus(other))
+}
+
 // Nor does rounding.
 pub proof fn rounds_alike(a: Fraction, alike: Fraction, whole: Int, rounding: Round) {
   require a.equals(alike), a.rounds_to(whole, rounding)

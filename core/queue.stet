@@ -32,6 +32,7 @@ pub type Queue { pub readonly entries: List<Entry>, positions: List<Size>, spare
 pub fn Queue.new() -> Queue { Queue { entries: [], positions: [], spare: [] } }
 
 pub fn Queue.first(self) -> read Deadline? {
+  claim result == @front()
   claim (result is none) == @entries.is_empty()
   claim if result is some(first) {
     @held(@entries[0].ticket) == first
@@ -171,6 +172,8 @@ spec fn held(entries: [Entry], positions: [Size], ticket: Ticket) -> Deadline? {
 }
 
 pub spec fn Queue.held(self, ticket: Ticket) -> Deadline? { held(@entries, @positions, ticket) }
+
+pub spec fn Queue.front(self) -> Deadline? { @entries.first()?.deadline }
 
 spec fn is_indexed(entries: [Entry], positions: [Size]) -> Bool {
   every at, entry in entries {

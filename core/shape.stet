@@ -32,6 +32,8 @@ pub spec fn Shape.has(self, id: NodeId) -> Bool { id == @root or @link(id) is no
 // A number that's larger for a clock than for its parent.
 pub spec fn Shape.rank(self, id: NodeId) -> Int { @ranks.of(id) }
 
+pub spec fn Shape.highest_rank(self) -> Int { @ranks.highest() }
+
 // Whether a clock is `top` or is beneath it.
 pub spec fn Shape.is_within(self, id: NodeId, top: NodeId) -> Bool {
   decreases @rank(id)
@@ -201,8 +203,13 @@ pub proof fn runs_only_if_all_above_do(shape: Shape, id: NodeId, top: NodeId) {
 spec type Ranks = flat | raised(Ranks, SpecMap<NodeId, Link>, Int)
 
 spec fn Ranks.of(self, id: NodeId) -> Int {
-  claim result >= 0
+  claim 0 <= result <= @highest()
 
   :raised(earlier, clocks, amount) = self else return 0
   earlier.of(id) + if clocks.has(id) { max(amount, 0) } else { 0 }
+}
+
+spec fn Ranks.highest(self) -> Int {
+  :raised(earlier, _, amount) = self else return 0
+  earlier.highest() + max(amount, 0)
 }

@@ -4,6 +4,8 @@
 // first timer beneath each running child. So the root's queue begins with the next timer of all,
 // and a change to a clock only touches the queues above it, however much is beneath it.
 
+part tree_proofs
+
 import idmap { Groups, Id, IdMap }
 import ./dial { Dial, shows_alike }
 import ./queue { Deadline, Queue, Ticket }
@@ -15,18 +17,27 @@ pub type Node { dial: Dial, queue: Queue = Queue(), ticket: Ticket? = none }
 
 pub type NodeId = Id<Node>
 
-// The root reads real time. `shape` is what the claims are about, and `is_valid` ties it to the
-// rest.
+// Where a timer waits, and the reading that it waits for.
+pub data Alarm { clock: NodeId, ticket: Ticket, due: Time }
+
+// The root reads real time. The claims are about `shape` and `alarms`, and `is_valid` ties those to
+// the rest.
 pub type Tree {
   pub readonly root: NodeId,
   clocks: IdMap<Node>,
   children: Groups<Node, Node>,
   pub readonly shape: ProofOnly<Shape>,
+  // The timers, by serial number.
+  pub readonly alarms: ProofOnly<SpecMap<Int, Alarm>> = proof_only(SpecMap<Int, Alarm>()),
+  // For a deadline that's in a queue on behalf of a child, which child that is.
+  senders: ProofOnly<SpecMap<(NodeId, Ticket), NodeId>> =
+    proof_only(SpecMap<(NodeId, Ticket), NodeId>()),
 }
 
 pub fn Tree.new() -> Tree {
   claim result.is_valid()
   claim every id: NodeId { result.shape.has(id) == (id == result.root) }
+  claim every serial: Int { result.alarms.get(serial) is none }
 
   zero = Time.of(0s)
   var clocks = IdMap<Node>.new()
@@ -101,6 +112,14 @@ pub fn Tree.first(self) -> read Deadline? { @clocks.at(@root).queue.first() }
 
 // Returns when a timer is due on its own clock.
 pub fn Tree.due(self, clock: NodeId, ticket: Ticket) -> read Time {
+  proved require @is_valid()
+
+  claim every serial: Int {
+    if @alarms.get(serial) is some(alarm) and alarm.clock == clock and alarm.ticket == ticket {
+      result == alarm.due
+    }
+  }
+
   @clocks.at(clock).queue.get(ticket).due
 }
 
@@ -109,6 +128,7 @@ pub fn Tree.add(edit self, parent: NodeId, take dial: Dial) -> NodeId {
 
   claim @is_valid(), not (old @shape).has(result)
   claim @shape.is_relinked(old @shape, result, Link { parent, dial })
+  claim identical(@alarms, old @alarms)
 
   spec link = Link { parent, dial }
   id = @clocks.add(Node { dial })
@@ -123,6 +143,7 @@ pub fn Tree.set_dial(edit self, id: NodeId, take dial: Dial) {
   claim @is_valid()
   claim (old @shape).link(id) is some(link)
     and @shape.is_relinked(old @shape, id, Link { parent: link.parent, dial })
+  claim identical(@alarms, old @alarms)
 
   @shape =
     proof_only(@shape.with_link(id, Link { parent: @shape.link(id)?.parent else @root, dial }))
@@ -135,11 +156,22 @@ pub fn Tree.move(edit self, id: NodeId, parent: NodeId, take dial: Dial) {
   proved require @shape.has(parent), not @shape.is_within(parent, id)
 
   claim @is_valid(), @shape.is_relinked(old @shape, id, Link { parent, dial })
+  claim identical(@alarms, old @alarms)
 
   former_parent = @withdraw(id)
+  spec before = self
   @shape = proof_only(@shape.with_link(id, Link { parent, dial }))
   @clocks.at(id).dial = dial
   @children.put(parent, id)
+  prove @is_linked()
+  prove every other: NodeId {
+    @ticket(other) == before.ticket(other) and @front(other) == before.front(other)
+  }
+
+  prove every other: NodeId {
+    every ticket: Ticket { @held(other, ticket) == before.held(other, ticket) }
+  }
+
   @update_above(former_parent)
   @update_above(id)
 }
@@ -149,7 +181,17 @@ pub fn Tree.remove(edit self, top: NodeId) -> List<Int> {
   proved require @is_valid(), @shape.link(top) is not none
 
   claim @is_valid(), @shape.is_pruned(old @shape, top)
+  claim every serial: Int {
+    result.has(serial) == (old self).has_timer_within(serial, top)
+  }
 
+  claim every serial: Int {
+    @alarms.get(serial) == if result.has(serial) { none } else { (old @alarms).get(serial) }
+  }
+
+  claim every at in 1..result.size { result[at - 1] < result[at] }
+
+  proof queues_stay_within(self, top)
   parent = @withdraw(top)
   var serials = @prune(top)
   @update_above(parent)
@@ -161,30 +203,51 @@ pub fn Tree.remove(edit self, top: NodeId) -> List<Int> {
 }
 
 pub fn Tree.add_timer(edit self, clock: NodeId, take deadline: Deadline) -> Ticket {
-  proved require @is_valid(), @shape.has(clock)
+  proved require @is_valid(), @shape.has(clock), @alarms.get(deadline.serial) is none
 
   claim @is_valid(), identical(@shape, old @shape)
+  claim identical(@alarms, (old @alarms).with_entry(deadline.serial, Alarm {
+    clock,
+    ticket: result,
+    due: deadline.due,
+  }))
 
+  spec added = deadline
   ticket = @clocks.at(clock).queue.add(deadline)
+  @alarms = proof_only(@alarms.with_entry(added.serial, Alarm { clock, ticket, due: added.due }))
+  @senders = proof_only(@senders.without((clock, ticket)))
   @update_above(clock)
   ticket
 }
 
-pub fn Tree.remove_timer(edit self, clock: NodeId, ticket: Ticket) -> Deadline {
+// Returns the reading that it was set for.
+pub fn Tree.remove_timer(edit self, serial: ProofOnly<Int>, clock: NodeId, ticket: Ticket) -> Time {
   proved require @is_valid()
+  proved require @alarms.get(serial) is some(alarm)
+    and alarm.clock == clock
+    and alarm.ticket == ticket
 
   claim @is_valid(), identical(@shape, old @shape)
+  claim identical(@alarms, (old @alarms).without(serial)), (old @alarms).get(serial)?.due == result
 
   deadline = @clocks.at(clock).queue.remove(ticket)
+  @alarms = proof_only(@alarms.without(serial))
   @update_above(clock)
-  deadline
+  deadline.due
 }
 
 // Takes a clock's deadline out of its parent's queue, and returns the parent.
 fn Tree.withdraw(edit self, id: NodeId) -> NodeId {
   proved require @is_valid()
 
-  claim @is_valid(), identical(@shape, old @shape), @shape.link(id)?.parent == result
+  claim @is_consistent(), @means_the_same_as(old self), @shape.link(id)?.parent == result
+  claim @ticket(id) is none
+  claim every other: NodeId { other == id or other == result or @is_up_to_date(other) }
+  claim every other: NodeId {
+    every ticket: Ticket {
+      other == result or @held(other, ticket) == (old self).held(other, ticket)
+    }
+  }
 
   parent = @children.owner_of(id) else panic("only the root has no parent")
   if @clocks.at(id).ticket.take() is some(ticket) { _ = @clocks.at(parent).queue.remove(ticket) }
@@ -193,9 +256,21 @@ fn Tree.withdraw(edit self, id: NodeId) -> NodeId {
 
 // Drops a clock and all that's beneath it, and returns the serial numbers in their queues.
 fn Tree.prune(edit self, top: NodeId) -> List<Int> {
-  proved require @is_valid(), @shape.link(top) is not none
+  proved require @is_consistent(), @shape.link(top) is not none
+  proved require @ticket(top) is none, @queues_are_within(top)
 
-  claim @is_valid(), @shape.is_pruned(old @shape, top)
+  claim @is_consistent(), @shape.is_pruned(old @shape, top)
+  claim every id: NodeId {
+    if (old self).is_up_to_date(id) { @is_up_to_date(id) }
+  }
+
+  claim every serial: Int {
+    result.has(serial) == (old self).has_timer_within(serial, top)
+  }
+
+  claim every serial: Int {
+    @alarms.get(serial) == if result.has(serial) { none } else { (old @alarms).get(serial) }
+  }
 
   _ = @children.remove_member(top)
   var doomed: List<NodeId> = [top], serials = List<Int>()
@@ -218,10 +293,26 @@ fn Tree.prune(edit self, top: NodeId) -> List<Int> {
     }
 
     invariant every other in doomed { @children.owner_of(other) is none }
+    invariant every other: NodeId {
+      not @clocks.has(other) or identical(@clocks.get(other), (old @clocks).get(other))
+    }
+
+    invariant every serial in serials { (old self).has_timer_within(serial, top) }
+    invariant every serial: Int {
+      if @alarms.get(serial) is some(alarm) and not @clocks.has(alarm.clock) { serials.has(serial) }
+    }
 
     doomed.append(@children.remove_owner(id))
     node = @clocks.remove(id) else panic("a clock in the tree exists")
-    for entry in node.queue.entries { serials.push(entry.deadline.serial) }
+    spec listed = serials
+    for at, entry in node.queue.entries {
+      invariant every serial in serials { (old self).has_timer_within(serial, top) }
+      invariant every serial in listed { serials.has(serial) }
+      invariant every done in 0..at { serials.has(node.queue.entries[done].deadline.serial) }
+
+      prove (old self).held(id, entry.ticket) == entry.deadline
+      serials.push(entry.deadline.serial)
+    }
   }
 
   prove every id: NodeId {
@@ -230,53 +321,76 @@ fn Tree.prune(edit self, top: NodeId) -> List<Int> {
     none_is_left(@shape, top, @clocks, id)
   }
 
+  @alarms = proof_only(@alarms.filter((_, alarm) => not @shape.is_within(alarm.clock, top)))
   @shape = proof_only(@shape.without(top))
   serials
 }
 
 // Brings the queues above a clock up to date, after a change to its dial or its queue.
 fn Tree.update_above(edit self, start: NodeId) {
-  proved require @is_valid()
+  proved require @is_consistent()
 
-  claim @is_valid(), identical(@shape, old @shape)
+  claim @is_consistent(), @means_the_same_as(old self)
+  claim every id: NodeId {
+    if id == start or (old self).is_up_to_date(id) { @is_up_to_date(id) }
+  }
 
   var id = start
   while @children.owner_of(id) is some(parent) {
-    invariant @is_valid()
-
-    deadline = @clocks.at(id).deadline_for_parent()
-    ticket = @clocks.at(id).ticket
-    edit queue = @clocks.at(parent).queue
-    match (ticket, deadline) {
-      (none, none) => return
-      (none, some(added)) => {
-        new_ticket = queue.add(added)
-        @clocks.at(id).ticket = new_ticket
-      }
-      (some(held), some(changed)) => {
-        if queue.get(held) == changed { return }
-        queue.change(held, changed)
-      }
-      (some(held), none) => {
-        _ = queue.remove(held)
-        @clocks.at(id).ticket = none
-      }
+    invariant @is_consistent() and @means_the_same_as(old self)
+    invariant every other: NodeId {
+      if other == start or (old self).is_up_to_date(other) { other == id or @is_up_to_date(other) }
     }
 
+    if not @update_parent(id, parent) { return }
     id = parent
   }
+}
+
+// Brings a clock's deadline in its parent's queue up to date. Returns false if it already was.
+fn Tree.update_parent(edit self, id: NodeId, parent: NodeId) -> Bool {
+  proved require @is_consistent(), @shape.link(id)?.parent == parent
+
+  claim @is_consistent(), @means_the_same_as(old self), @is_up_to_date(id)
+  claim every other: NodeId {
+    if (old self).is_up_to_date(other) { @is_up_to_date(other) or (result and other == parent) }
+  }
+
+  deadline = @clocks.at(id).deadline_for_parent()
+  ticket = @clocks.at(id).ticket
+  edit queue = @clocks.at(parent).queue
+  match (ticket, deadline) {
+    (none, none) => return false
+    (none, some(added)) => {
+      new_ticket = queue.add(added)
+      @clocks.at(id).ticket = new_ticket
+      @senders = proof_only(@senders.with_entry((parent, new_ticket), id))
+    }
+    (some(held), some(changed)) => {
+      if queue.get(held) == changed { return false }
+      queue.change(held, changed)
+    }
+    (some(held), none) => {
+      _ = queue.remove(held)
+      @clocks.at(id).ticket = none
+    }
+  }
+
+  true
 }
 
 // Returns the first deadline at or beneath this clock, in its parent's time. A clock that isn't
 // running has none, which is how it holds back every timer beneath it.
 fn Node.deadline_for_parent(self) -> Deadline? {
+  claim stands_for(result, @queue.front(), @dial)
+
   first = try @queue.first()
   Deadline { due: try @dial.parent_at(first.due), serial: first.serial }
 }
 
 // Lists a clock and the clocks above it, leaving out the root.
 fn Tree.path_up(self, start: NodeId) -> List<NodeId> {
-  proved require @is_valid(), @shape.has(start)
+  proved require @is_linked(), @shape.has(start)
 
   claim @shape.is_path(result, start, @root)
   claim every top: NodeId {
@@ -302,29 +416,4 @@ fn Tree.path_up(self, start: NodeId) -> List<NodeId> {
   }
 
   path
-}
-
-// The clocks, their parents and their dials are those of `shape`.
-pub spec fn Tree.is_valid(self) -> Bool {
-  @shape.root == @root
-    and (every id: NodeId { @clocks.has(id) == @shape.has(id) })
-    and (every id: NodeId { @children.owner_of(id) == @shape.link(id)?.parent })
-    and every id: NodeId {
-      if @shape.link(id) is some(link) { @clocks.get(id) is some(node) and node.dial == link.dial }
-    }
-}
-
-proof fn none_is_left(shape: Shape, top: NodeId, clocks: IdMap<Node>, id: NodeId) {
-  require shape.is_within(id, top), not clocks.has(top)
-  require every other: NodeId {
-    if shape.is_within(other, top) and clocks.has(other) and shape.link(other) is some(link) {
-      clocks.has(link.parent)
-    }
-  }
-
-  decreases shape.rank(id)
-
-  claim not clocks.has(id)
-
-  if id != top and shape.link(id) is some(link) { none_is_left(shape, top, clocks, link.parent) }
 }
