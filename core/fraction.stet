@@ -35,6 +35,12 @@ pub spec fn Fraction.rounds_to(self, whole: Int, rounding: Round) -> Bool {
   big.is_rounded_quotient(whole, @top, @bottom, rounding)
 }
 
+pub proof fn order_is_transitive(a: Fraction, b: Fraction, c: Fraction) {
+  claim if not b.is_below(a) and not c.is_below(b) {
+    not c.is_below(a) and a.equals(c) == (a.equals(b) and b.equals(c))
+  }
+}
+
 // A comparison doesn't depend on how a fraction is written.
 pub proof fn compares_alike(a: Fraction, alike: Fraction, other: Fraction) {
   require a.equals(alike)

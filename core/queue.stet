@@ -219,3 +219,11 @@ proof fn top_is_first(entries: [Entry], at: Size) {
 
   if at > 0 { top_is_first(entries, (at - 1) / 2) }
 }
+
+pub proof fn front_is_first(queue: Queue, ticket: Ticket) {
+  claim if queue.held(ticket) is some(deadline) {
+    queue.front() is some(first) and not precedes(deadline, first)
+  }
+
+  if queue.held(ticket) is not none { top_is_first(queue.entries, queue.positions[ticket]) }
+}

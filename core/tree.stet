@@ -7,8 +7,9 @@
 part tree_proofs
 
 import idmap { Groups, Id, IdMap }
-import ./dial { Dial, shows_alike }
-import ./queue { Deadline, Queue, Ticket }
+import ./dial { Dial, shows_alike, shows_in_order }
+import ./fraction { Fraction, compares_alike, order_is_transitive }
+import ./queue { Deadline, Queue, Ticket, front_is_first }
 import ./shape { Link, Shape }
 import ./units { Speed, Time }
 
@@ -108,7 +109,17 @@ pub fn Tree.is_within(self, id: NodeId, top: NodeId) -> Bool {
 }
 
 // Returns the next timer of all, and when it's due in real time.
-pub fn Tree.first(self) -> read Deadline? { @clocks.at(@root).queue.first() }
+pub fn Tree.first(self) -> read Deadline? {
+  proved require @is_valid()
+
+  claim if result is some(first) { @is_due_at(first.serial, first.due.value()) }
+  claim every serial: Int {
+    if @is_coming(serial) { result is some(first) and @is_no_sooner_than(serial, first) }
+  }
+
+  proof first_is_next(self)
+  @clocks.at(@root).queue.first()
+}
 
 // Returns when a timer is due on its own clock.
 pub fn Tree.due(self, clock: NodeId, ticket: Ticket) -> read Time {

@@ -94,12 +94,123 @@ pub spec fn Tree.has_timer_within(self, serial: Int, top: NodeId) -> Bool {
   @alarms.get(serial) is some(alarm) and @shape.is_within(alarm.clock, top)
 }
 
+// Whether this timer is waiting on a clock that's running.
+pub spec fn Tree.is_coming(self, serial: Int) -> Bool {
+  @alarms.get(serial) is some(alarm) and @shape.is_running(alarm.clock)
+}
+
+// Whether this timer is coming, and its clock gets to it at exactly the real time `now`.
+pub spec fn Tree.is_due_at(self, serial: Int, now: Fraction) -> Bool {
+  @is_coming(serial)
+    and @alarms.get(serial) is some(alarm)
+    and @shape.reading(alarm.clock, now).equals(alarm.due.value())
+}
+
+// Whether this timer comes no sooner than `first`, which is in real time.
+pub spec fn Tree.is_no_sooner_than(self, serial: Int, first: Deadline) -> Bool {
+  @alarms.get(serial) is some(alarm)
+    and is_no_later(
+      @shape.reading(alarm.clock, first.due.value()),
+      first.serial,
+      alarm.due.value(),
+      serial,
+    )
+}
+
+// Compares two times, and then the serial numbers of their timers.
+spec fn is_no_later(time: Fraction, serial: Int, other: Fraction, other_serial: Int) -> Bool {
+  time.is_below(other) or (time.equals(other) and serial <= other_serial)
+}
+
 // Whether the queues at and beneath `top` only name timers that are there.
 spec fn Tree.queues_are_within(self, top: NodeId) -> Bool {
   every id: NodeId {
     every ticket: Ticket {
       if @shape.is_within(id, top) and @held(id, ticket) is some(deadline) {
         @has_timer_within(deadline.serial, top)
+      }
+    }
+  }
+}
+
+// The root's first deadline is that of the next timer of all.
+proof fn first_is_next(tree: Tree) {
+  require tree.is_valid()
+
+  claim if tree.front(tree.root) is some(first) { tree.is_due_at(first.serial, first.due.value()) }
+  claim every serial: Int {
+    if tree.is_coming(serial) {
+      tree.front(tree.root) is some(first) and tree.is_no_sooner_than(serial, first)
+    }
+  }
+
+  if tree.front(tree.root) is some(first) { front_is_a_timer(tree, tree.root, first.due.value()) }
+  prove every serial: Int {
+    if tree.is_coming(serial) {
+      tree.front(tree.root) is some(first) and tree.is_no_sooner_than(serial, first)
+    }
+  } by {
+    if tree.alarms.get(serial) is some(alarm) { root_is_no_later(tree, alarm.clock, alarm.ticket) }
+  }
+}
+
+// Going down: a running clock's first deadline stands for a timer that's due at the same instant.
+proof fn front_is_a_timer(tree: Tree, id: NodeId, now: Fraction) {
+  require tree.is_valid(), tree.shape.is_running(id)
+  decreases tree.shape.highest_rank() - tree.shape.rank(id)
+
+  claim if tree.front(id) is some(first) and tree.shape.reading(id, now).equals(first.due.value()) {
+    tree.is_due_at(first.serial, now)
+  }
+
+  if tree.clocks.get(id) is some(node)
+      and node.queue.entries.first() is some(entry)
+      and tree.shape.reading(id, now).equals(entry.deadline.due.value()) {
+    prove tree.held(id, entry.ticket) == entry.deadline
+    if tree.senders.get((id, entry.ticket)) is some(child) {
+      prove tree.is_up_to_date(child)
+      if tree.shape.link(child) is some(link) and tree.front(child) is some(own) {
+        shows_alike(
+          link.dial,
+          entry.deadline.due.value(),
+          tree.shape.reading(id, now),
+          own.due.value(),
+        )
+        front_is_a_timer(tree, child, now)
+      }
+    }
+  }
+}
+
+// Going up: no deadline of a running clock comes before the root's first.
+proof fn root_is_no_later(tree: Tree, id: NodeId, ticket: Ticket) {
+  require tree.is_valid(), tree.shape.is_running(id)
+  decreases tree.shape.rank(id)
+
+  claim if tree.held(id, ticket) is some(deadline) {
+    tree.front(tree.root) is some(first)
+      and is_no_later(
+        tree.shape.reading(id, first.due.value()),
+        first.serial,
+        deadline.due.value(),
+        deadline.serial,
+      )
+  }
+
+  if tree.clocks.get(id) is some(node) and tree.held(id, ticket) is some(deadline) {
+    front_is_first(node.queue, ticket)
+    prove tree.is_up_to_date(id)
+    if tree.shape.link(id) is some(link) and node.ticket is some(above) {
+      root_is_no_later(tree, link.parent, above)
+      if tree.front(tree.root) is some(first)
+          and tree.front(id) is some(own)
+          and tree.held(link.parent, above) is some(sent) {
+        parent_reading = tree.shape.reading(link.parent, first.due.value())
+        reading = link.dial.shows(parent_reading)
+        shows_in_order(link.dial, parent_reading, sent.due.value())
+        compares_alike(link.dial.shows(sent.due.value()), own.due.value(), reading)
+        prove is_no_later(reading, first.serial, own.due.value(), own.serial)
+        order_is_transitive(reading, own.due.value(), deadline.due.value())
       }
     }
   }
