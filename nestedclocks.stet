@@ -4,14 +4,14 @@
 pub module
 
 import ./core/dial { Dial, shows_alike }
-import ./core/fraction { adds_alike, compares_alike, subtracts_alike }
+import ./core/fraction { adds_alike, compares_alike, order_is_transitive, subtracts_alike }
 import ./core/queue { Deadline, Ticket }
 import ./core/ratio
 import ./core/shape {
   moves_at_its_rate, pruning_keeps_readings, reads_in_order, relinking_keeps_readings,
   runs_only_if_all_above_do,
 }
-import ./core/tree { Alarm, NodeId, Tree }
+import ./core/tree { Alarm, NodeId, Tree, change_skips_nothing, running_skips_nothing }
 import ./core/units
 
 pub type Time = units.Time
@@ -83,6 +83,10 @@ pub type Timeline<Item: Owned> {
       else => false
     }
   }
+  // No clock ever gets past a timer that's still waiting.
+  claim @tree.has_none_overdue(@now.value())
+  // Real time never goes back.
+  claim every pub method { not @now.value().is_below((old @now).value()) }
   // A call that's refused changes nothing.
   claim every pub method {
     if fails { identical(self, old self) }
@@ -129,6 +133,7 @@ pub fn Timeline.add_clock(edit self, parent: ClockId, speed: Speed = Speed.of(1)
   spec kept = dial
   id = @tree.add(parent.id, dial)
   proof relinking_keeps_readings(@tree.shape, old @tree.shape, id, @now.value())
+  proof change_skips_nothing(@tree, old @tree, @now.value())
   proof shows_alike(kept, (old self).reads(parent), @reads(parent), Fraction { top: 0, bottom: 1 })
   ClockId { id }
 }
@@ -224,6 +229,7 @@ pub fn Timeline.set_parent(edit self, clock: ClockId, parent: ClockId) fails Pro
   proof compares_alike(reading.value(), @reads(clock), dial.shows(@reads(parent)))
   @tree.move(clock.id, parent.id, dial)
   proof relinking_keeps_readings(@tree.shape, old @tree.shape, clock.id, @now.value())
+  proof change_skips_nothing(@tree, old @tree, @now.value())
 }
 
 // Removes a clock and all that's beneath it. Returns the items of the timers that were waiting
@@ -244,6 +250,7 @@ pub fn Timeline.remove_clock(edit self, clock: ClockId) -> List<Item> fails Prob
   if clock == @real_clock { fail Problem.real_clock_is_fixed }
   serials = @tree.remove(@find(clock))
   proof pruning_keeps_readings(@tree.shape, old @tree.shape, clock.id, @now.value())
+  proof change_skips_nothing(@tree, old @tree, @now.value())
   var items = List<Item>()
   for at, serial in serials {
     invariant every other: Int {
@@ -331,46 +338,99 @@ pub fn Timeline.time_left(self, timer: TimerId) -> Time? {
 }
 
 // Returns the real time at which the next timer is due, or none if no running clock has a timer.
-pub fn Timeline.next_due(self) -> Time? { @tree.first()?.due }
+pub fn Timeline.next_due(self) -> Time? {
+  claim if result is some(time) {
+    @tree.has_none_overdue(time.value()) and not @tree.has_none_due(time.value())
+  } else {
+    every timer: TimerId { not @tree.is_coming(timer.serial) }
+  }
+
+  proof running_skips_nothing(@tree, @now.value(), @now.value())
+  @tree.first()?.due
+}
 
 // Lets real time pass, and returns the timers that came due, in order. To change anything at the
 // instant that a timer is due, use `release_next`.
 pub fn Timeline.advance(edit self, elapsed: any AsTime) -> List<Due<Item>> fails Problem {
+  claim succeeds == (elapsed.as_time().value().top >= 0)
   claim if succeeds {
     @keeps_pace_since(old self) and @keeps_pauses_since(old self)
   }
 
-  if elapsed.as_time().compare(0s) < 0 { fail Problem.in_the_past }
-  until = @now.add(elapsed)
-  var released = List<Due<Item>>()
-  while @step_toward(until) is some(due) {
-    invariant identical(@tree.shape, old @tree.shape) and @next_serial == old @next_serial
+  // It goes the whole way, and leaves no timer that's due.
+  claim if succeeds {
+    @now.value().equals((old @now).value().plus(elapsed.as_time().value()))
+      and @tree.has_none_due(@now.value())
+  }
 
+  // Each timer comes out once, at its exact time and in order, and the rest are left as they were.
+  claim if succeeds { @has_released(old self, result) and is_in_order(result) }
+
+  // None comes out early.
+  claim if succeeds and result.last() is some(last) {
+    not @now.value().is_below(last.real_time.value())
+  }
+
+  length = elapsed.as_time()
+  if length.compare(0s) < 0 { fail Problem.in_the_past }
+  until = @now.add(length)
+  proof adds_alike(@now.value(), @now.value(), length.value(), until.value())
+  var released = List<Due<Item>>()
+  loop {
+    invariant identical(@tree.shape, old @tree.shape) and @next_serial == old @next_serial
+    invariant not until.value().is_below(@now.value())
+      and not @now.value().is_below((old @now).value())
+    invariant @has_released(old self, released)
+    invariant is_in_order(released)
+    invariant if released.last() is some(last) {
+      last.real_time == @now and @has_none_before(last.timer)
+    }
+
+    spec before = self
+    next = @step_toward(until)
+    proof order_is_transitive((old @now).value(), before.now.value(), @now.value())
+    due = take next else break
+    proof reads_in_order(@tree.shape, due.clock.id, before.now.value(), @now.value())
+    proof compares_alike(@reads(due.clock), due.reading.value(), before.reads(due.clock))
+    prove (old self).was_due(due)
+    prove if released.last() is some(last) { last.is_before(due) }
     released.push(due)
   }
 
   proof clocks_follow(self, old self)
-
   released
 }
 
 // Lets real time pass until the next timer is due, and returns that timer. If none is due by the
 // real time `until`, it stops there and returns none.
 pub fn Timeline.release_next(edit self, until: any AsTime) -> Due<Item>? fails Problem {
+  claim fails == until.as_time().value().is_below((old @now).value())
   claim if succeeds {
     @keeps_pace_since(old self) and @keeps_pauses_since(old self)
   }
 
-  if @now.compare(until) > 0 { fail Problem.in_the_past }
-  due = @step_toward(until.as_time())
+  claim if succeeds { @has_stepped(old self, until.as_time(), result) }
+
+  end = until.as_time()
+  if @now.compare(end) > 0 { fail Problem.in_the_past }
+  due = @step_toward(end)
   proof clocks_follow(self, old self)
   due
 }
 
 fn Timeline.step_toward(edit self, until: Time) -> Due<Item>? {
-  claim identical(@tree.shape, old @tree.shape)
+  proved require not until.value().is_below(@now.value())
 
+  claim identical(@tree.shape, old @tree.shape), @next_serial == old @next_serial
+  claim not @now.value().is_below((old @now).value())
+  claim @has_stepped(old self, until, result)
+
+  proof running_skips_nothing(@tree, @now.value(), until.value())
   if @tree.first() is some(first) and first.due.compare(until) <= 0 {
+    proof if @tree.alarms.get(first.serial) is some(alarm) {
+      held_clocks_stop(self, ClockId { id: alarm.clock })
+    }
+
     @now = first.due
     return @release(first.serial)
   }
@@ -398,6 +458,7 @@ fn Timeline.set_pace(edit self, clock: ClockId, speed: Speed, is_paused: Bool) f
   proof compares_alike(reading.value(), @reads(clock), dial.shows(@reads(parent)))
   @tree.set_dial(clock.id, dial)
   proof relinking_keeps_readings(@tree.shape, old @tree.shape, clock.id, @now.value())
+  proof change_skips_nothing(@tree, old @tree, @now.value())
 }
 
 // Returns the dial that shows `reading` now, if it's put beneath `parent`.
@@ -415,6 +476,7 @@ fn Timeline.dial_under(self, parent: NodeId, reading: Time, speed: Speed, is_pau
 
 fn Timeline.add_timer(edit self, clock: NodeId, take due: Time, take item: Item) -> TimerId {
   proved require @tree.shape.has(clock)
+  proved require not due.value().is_below(@tree.shape.reading(clock, @now.value()))
 
   claim identical(@tree.shape, old @tree.shape)
   claim @has_added(old self, result, item),
@@ -519,6 +581,64 @@ spec fn Timeline.has_added(self, before: Timeline<Item>, timer: TimerId, item: I
 // Whether the timers are those of `before`, without this one.
 spec fn Timeline.has_dropped(self, before: Timeline<Item>, timer: TimerId) -> Bool {
   @waiting(timer) is none and every other: TimerId { other == timer or @keeps(before, other) }
+}
+
+// Whether time has run from `before` to the next timer and released it, or else run to `until`
+// because no timer is due by then.
+spec fn Timeline.has_stepped(
+  self,
+  before: Timeline<Item>,
+  until: Time,
+  released: Due<Item>?,
+) -> Bool {
+  if released is some(due) {
+    before.was_due(due)
+      and @now == due.real_time
+      and not until.value().is_below(@now.value())
+      and @has_dropped(before, due.timer)
+      and @has_none_before(due.timer)
+  } else {
+    @now == until and @has_timers_of(before) and @tree.has_none_due(@now.value())
+  }
+}
+
+// Whether `due` is a timer that's waiting here, on a clock that no pause holds, and has the exact
+// real time at which that clock gets to it.
+spec fn Timeline.was_due(self, due: Due<Item>) -> Bool {
+  @waiting(due.timer) == Waiting { clock: due.clock, due: due.reading }
+    and @holds(due.timer, due.item)
+    and @tree.is_due_at(due.timer.serial, due.real_time.value())
+    and not @is_held(due.clock)
+}
+
+// Whether every timer that's due now was set after this one.
+spec fn Timeline.has_none_before(self, timer: TimerId) -> Bool {
+  every other: TimerId {
+    if @waiting(other) is some(set) and @tree.shape.is_running(set.clock.id) {
+      @reads(set.clock).is_below(set.due.value()) or timer.serial < other.serial
+    }
+  }
+}
+
+// Whether the timers are those of `before`, without `released`, which were each due.
+spec fn Timeline.has_released(self, before: Timeline<Item>, released: [Due<Item>]) -> Bool {
+  (every due in released { before.was_due(due) and @waiting(due.timer) is none })
+    and (every j in 0..released.size {
+      every i in 0..j { released[i].timer != released[j].timer }
+    })
+    and every timer: TimerId {
+      @keeps(before, timer) or any due in released { due.timer == timer }
+    }
+}
+
+spec fn is_in_order<Item: Owned>(released: [Due<Item>]) -> Bool {
+  every at in 1..released.size { released[at - 1].is_before(released[at]) }
+}
+
+// Timers go by their real times, and then in the order they were set.
+spec fn Due.is_before(self, other: Due<Item>) -> Bool {
+  @real_time.value().is_below(other.real_time.value())
+    or (@real_time.value().equals(other.real_time.value()) and @timer.serial < other.timer.serial)
 }
 
 // Whether real time, and every clock that's in both, reads what it did in `before`.

@@ -56,15 +56,17 @@ pub proof fn subtracts_alike(a: Fraction, like_a: Fraction, b: Fraction, like_b:
   claim a.minus(b).equals(like_a.minus(like_b))
 }
 
-// Nor does a sum.
+// Nor does a sum, which is no less than one part if the other isn't negative.
 pub proof fn adds_alike(a: Fraction, alike: Fraction, other: Fraction, sum: Fraction) {
   require a.equals(alike), sum.equals(a.plus(other))
 
   claim sum.equals(alike.plus(other))
+  claim if other.top >= 0 { not sum.is_below(alike) }
 
   prove a.plus(other).equals(alike.plus(other))
 
   compares_alike(sum, a.plus(other), alike.plus(other))
+  compares_alike(sum, alike.plus(other), alike)
 }
 
 // Nor does rounding.

@@ -10,7 +10,7 @@ import idmap { Groups, Id, IdMap }
 import ./dial { Dial, shows_alike, shows_in_order }
 import ./fraction { Fraction, compares_alike, order_is_transitive }
 import ./queue { Deadline, Queue, Ticket, front_is_first }
-import ./shape { Link, Shape }
+import ./shape { Link, Shape, reads_in_order }
 import ./units { Speed, Time }
 
 // `ticket` is for this clock's deadline in its parent's queue, if it has one there.
@@ -112,6 +112,7 @@ pub fn Tree.is_within(self, id: NodeId, top: NodeId) -> Bool {
 pub fn Tree.first(self) -> read Deadline? {
   proved require @is_valid()
 
+  claim result == @next()
   claim if result is some(first) { @is_due_at(first.serial, first.due.value()) }
   claim every serial: Int {
     if @is_coming(serial) { result is some(first) and @is_no_sooner_than(serial, first) }

@@ -83,6 +83,8 @@ spec fn Tree.held(self, id: NodeId, ticket: Ticket) -> Deadline? {
 
 spec fn Tree.front(self, id: NodeId) -> Deadline? { (try @clocks.get(id)).queue.front() }
 
+pub spec fn Tree.next(self) -> Deadline? { @front(@root) }
+
 spec fn Tree.ticket(self, id: NodeId) -> Ticket? { (try @clocks.get(id)).ticket }
 
 spec fn Tree.means_the_same_as(self, other: Tree) -> Bool {
@@ -117,6 +119,24 @@ pub spec fn Tree.is_no_sooner_than(self, serial: Int, first: Deadline) -> Bool {
     )
 }
 
+// Whether no clock has gone past one of its timers, at the real time `now`.
+pub spec fn Tree.has_none_overdue(self, now: Fraction) -> Bool {
+  every serial: Int {
+    if @alarms.get(serial) is some(alarm) {
+      not alarm.due.value().is_below(@shape.reading(alarm.clock, now))
+    }
+  }
+}
+
+// Whether no running clock has got to one of its timers, at the real time `now`.
+pub spec fn Tree.has_none_due(self, now: Fraction) -> Bool {
+  every serial: Int {
+    if @alarms.get(serial) is some(alarm) and @shape.is_running(alarm.clock) {
+      @shape.reading(alarm.clock, now).is_below(alarm.due.value())
+    }
+  }
+}
+
 // Compares two times, and then the serial numbers of their timers.
 spec fn is_no_later(time: Fraction, serial: Int, other: Fraction, other_serial: Int) -> Bool {
   time.is_below(other) or (time.equals(other) and serial <= other_serial)
@@ -130,6 +150,104 @@ spec fn Tree.queues_are_within(self, top: NodeId) -> Bool {
         @has_timer_within(deadline.serial, top)
       }
     }
+  }
+}
+
+// A change that keeps the readings makes no timer overdue.
+pub proof fn change_skips_nothing(after: Tree, before: Tree, now: Fraction) {
+  require after.is_valid(), before.is_valid(), before.has_none_overdue(now)
+  require after.shape.reads_as(before.shape, now)
+  require every serial: Int {
+    after.alarms.get(serial) is none or after.alarms.get(serial) == before.alarms.get(serial)
+  }
+
+  claim after.has_none_overdue(now)
+
+  prove every serial: Int {
+    if after.alarms.get(serial) is some(alarm) {
+      not alarm.due.value().is_below(after.shape.reading(alarm.clock, now))
+    }
+  } by {
+    if after.alarms.get(serial) is some(alarm) {
+      compares_alike(
+        after.shape.reading(alarm.clock, now),
+        before.shape.reading(alarm.clock, now),
+        alarm.due.value(),
+      )
+    }
+  }
+}
+
+// Nor does running on to any time up to the first deadline, which is never in the past.
+pub proof fn running_skips_nothing(tree: Tree, now: Fraction, until: Fraction) {
+  require tree.is_valid(), tree.has_none_overdue(now)
+
+  claim if tree.next() is some(first) {
+    not first.due.value().is_below(now) and tree.has_none_overdue(first.due.value())
+  }
+
+  claim if tree.next() is none
+      or (tree.next() is some(first) and until.is_below(first.due.value())) {
+    tree.has_none_overdue(until) and tree.has_none_due(until)
+  }
+
+  first_is_next(tree)
+  if tree.next() is some(first) {
+    due = first.due.value()
+    if tree.alarms.get(first.serial) is some(alarm) {
+      reads_in_order(tree.shape, alarm.clock, due, now)
+      compares_alike(
+        tree.shape.reading(alarm.clock, due),
+        alarm.due.value(),
+        tree.shape.reading(alarm.clock, now),
+      )
+    }
+
+    prove every serial: Int {
+      if tree.alarms.get(serial) is some(alarm) {
+        not alarm.due.value().is_below(tree.shape.reading(alarm.clock, due))
+      }
+    } by {
+      timer_waits(tree, serial, now, due)
+    }
+  }
+
+  if tree.next() is none or (tree.next() is some(first) and until.is_below(first.due.value())) {
+    prove every serial: Int {
+      if tree.alarms.get(serial) is some(alarm) {
+        reading = tree.shape.reading(alarm.clock, until)
+        not alarm.due.value().is_below(reading)
+          and if tree.shape.is_running(alarm.clock) { reading.is_below(alarm.due.value()) }
+      }
+    } by {
+      timer_waits(tree, serial, now, until)
+      if tree.alarms.get(serial) is some(alarm) and tree.next() is some(first) {
+        reads_in_order(tree.shape, alarm.clock, until, first.due.value())
+        order_is_transitive(
+          tree.shape.reading(alarm.clock, until),
+          tree.shape.reading(alarm.clock, first.due.value()),
+          alarm.due.value(),
+        )
+      }
+    }
+  }
+}
+
+// A timer on a clock that has stopped never becomes overdue.
+proof fn timer_waits(tree: Tree, serial: Int, now: Fraction, later: Fraction) {
+  require tree.has_none_overdue(now)
+
+  claim if tree.alarms.get(serial) is some(alarm) and not tree.shape.is_running(alarm.clock) {
+    not alarm.due.value().is_below(tree.shape.reading(alarm.clock, later))
+  }
+
+  if tree.alarms.get(serial) is some(alarm) and not tree.shape.is_running(alarm.clock) {
+    reads_in_order(tree.shape, alarm.clock, now, later)
+    compares_alike(
+      tree.shape.reading(alarm.clock, now),
+      tree.shape.reading(alarm.clock, later),
+      alarm.due.value(),
+    )
   }
 }
 
