@@ -3,6 +3,8 @@
 
 pub module
 
+part terms, proofs/timeline
+
 import ./core/dial { Dial, shows_alike }
 import ./core/fraction { adds_alike, compares_alike, order_is_transitive, subtracts_alike }
 import ./core/queue { Deadline, Ticket }
@@ -508,200 +510,4 @@ fn take_timer<Item: Owned>(edit timers: Map<Int, Timer<Item>>, serial: Int) -> T
 fn Timeline.find(self, clock: ClockId) -> NodeId {
   if not @tree.has(clock.id) { fail Problem.no_such_clock }
   clock.id
-}
-
-// The claims above are written in terms of these definitions, which are never compiled.
-
-spec fn Timeline.has(self, clock: ClockId) -> Bool { @tree.shape.has(clock.id) }
-
-spec fn Timeline.is_within(self, clock: ClockId, top: ClockId) -> Bool {
-  @tree.shape.is_within(clock.id, top.id)
-}
-
-// What a clock reads now.
-spec fn Timeline.reads(self, clock: ClockId) -> Fraction {
-  @tree.shape.reading(clock.id, @now.value())
-}
-
-// What a caller can choose about a clock.
-spec data Setting { parent: ClockId, speed: Speed, is_paused: Bool }
-
-// Returns none for the real clock, and for one that isn't in the timeline.
-spec fn Timeline.setting(self, clock: ClockId) -> Setting? {
-  link = try @tree.shape.link(clock.id)
-  Setting {
-    parent: ClockId { id: link.parent },
-    speed: link.dial.speed,
-    is_paused: link.dial.is_paused,
-  }
-}
-
-// Whether the clocks are those of `before`, except that one has this setting.
-spec fn Timeline.is_changed(
-  self,
-  before: Timeline<Item>,
-  clock: ClockId,
-  setting: Setting,
-) -> Bool {
-  @setting(clock) == setting
-    and @tree.shape.link(clock.id) is some(link)
-    and @tree.shape.is_relinked(before.tree.shape, clock.id, link)
-}
-
-// A timer's clock, and the reading that it's set for.
-spec data Waiting { clock: ClockId, due: Time }
-
-// Returns none if the timer isn't waiting.
-spec fn Timeline.waiting(self, timer: TimerId) -> Waiting? {
-  alarm = try @tree.alarms.get(timer.serial)
-  Waiting { clock: ClockId { id: alarm.clock }, due: alarm.due }
-}
-
-spec fn Timeline.holds(self, timer: TimerId, item: Item) -> Bool {
-  @timers.get(timer.serial) is some(found) and identical(found.item, item)
-}
-
-// Whether a timer, with its item, is as it was in `before`.
-spec fn Timeline.keeps(self, before: Timeline<Item>, timer: TimerId) -> Bool {
-  @waiting(timer) == before.waiting(timer)
-    and identical(@timers.get(timer.serial), before.timers.get(timer.serial))
-}
-
-spec fn Timeline.has_timers_of(self, before: Timeline<Item>) -> Bool {
-  identical(@timers, before.timers) and identical(@tree.alarms, before.tree.alarms)
-}
-
-// Whether the timers are those of `before`, and one more, which has the next id and holds `item`.
-spec fn Timeline.has_added(self, before: Timeline<Item>, timer: TimerId, item: Item) -> Bool {
-  timer.serial == before.next_serial
-    and @holds(timer, item)
-    and every other: TimerId { other == timer or @keeps(before, other) }
-}
-
-// Whether the timers are those of `before`, without this one.
-spec fn Timeline.has_dropped(self, before: Timeline<Item>, timer: TimerId) -> Bool {
-  @waiting(timer) is none and every other: TimerId { other == timer or @keeps(before, other) }
-}
-
-// Whether time has run from `before` to the next timer and released it, or else run to `until`
-// because no timer is due by then.
-spec fn Timeline.has_stepped(
-  self,
-  before: Timeline<Item>,
-  until: Time,
-  released: Due<Item>?,
-) -> Bool {
-  if released is some(due) {
-    before.was_due(due)
-      and @now == due.real_time
-      and not until.value().is_below(@now.value())
-      and @has_dropped(before, due.timer)
-      and @has_none_before(due.timer)
-  } else {
-    @now == until and @has_timers_of(before) and @tree.has_none_due(@now.value())
-  }
-}
-
-// Whether `due` is a timer that's waiting here, on a clock that no pause holds, and has the exact
-// real time at which that clock gets to it.
-spec fn Timeline.was_due(self, due: Due<Item>) -> Bool {
-  @waiting(due.timer) == Waiting { clock: due.clock, due: due.reading }
-    and @holds(due.timer, due.item)
-    and @tree.is_due_at(due.timer.serial, due.real_time.value())
-    and not @is_held(due.clock)
-}
-
-// Whether every timer that's due now was set after this one.
-spec fn Timeline.has_none_before(self, timer: TimerId) -> Bool {
-  every other: TimerId {
-    if @waiting(other) is some(set) and @tree.shape.is_running(set.clock.id) {
-      @reads(set.clock).is_below(set.due.value()) or timer.serial < other.serial
-    }
-  }
-}
-
-// Whether the timers are those of `before`, without `released`, which were each due.
-spec fn Timeline.has_released(self, before: Timeline<Item>, released: [Due<Item>]) -> Bool {
-  (every due in released { before.was_due(due) and @waiting(due.timer) is none })
-    and (every j in 0..released.size {
-      every i in 0..j { released[i].timer != released[j].timer }
-    })
-    and every timer: TimerId {
-      @keeps(before, timer) or any due in released { due.timer == timer }
-    }
-}
-
-spec fn is_in_order<Item: Owned>(released: [Due<Item>]) -> Bool {
-  every at in 1..released.size { released[at - 1].is_before(released[at]) }
-}
-
-// Timers go by their real times, and then in the order they were set.
-spec fn Due.is_before(self, other: Due<Item>) -> Bool {
-  @real_time.value().is_below(other.real_time.value())
-    or (@real_time.value().equals(other.real_time.value()) and @timer.serial < other.timer.serial)
-}
-
-// Whether real time, and every clock that's in both, reads what it did in `before`.
-spec fn Timeline.reads_as(self, before: Timeline<Item>) -> Bool {
-  @now == before.now and @tree.shape.reads_as(before.tree.shape, @now.value())
-}
-
-// Whether each clock that isn't paused has moved by exactly its speed times what its parent has.
-spec fn Timeline.keeps_pace_since(self, before: Timeline<Item>) -> Bool {
-  every clock: ClockId {
-    if @setting(clock) is some(setting) and not setting.is_paused {
-      parent_moved = @reads(setting.parent).minus(before.reads(setting.parent))
-      @reads(clock).minus(before.reads(clock)).equals(setting.speed.value().times(parent_moved))
-    }
-  }
-}
-
-// Whether every clock that's held by a pause has stood still.
-spec fn Timeline.keeps_pauses_since(self, before: Timeline<Item>) -> Bool {
-  every clock: ClockId {
-    if @is_held(clock) { @reads(clock).equals(before.reads(clock)) }
-  }
-}
-
-// Whether a clock is paused, or is anywhere beneath one that is.
-spec fn Timeline.is_held(self, clock: ClockId) -> Bool {
-  any top: ClockId { @is_within(clock, top) and @setting(top)?.is_paused == true }
-}
-
-proof fn held_clocks_stop<Item: Owned>(timeline: Timeline<Item>, clock: ClockId) {
-  claim if timeline.is_held(clock) { not timeline.tree.shape.is_running(clock.id) }
-
-  prove every top: ClockId {
-    if timeline.is_within(clock, top) and timeline.setting(top)?.is_paused == true {
-      not timeline.tree.shape.is_running(clock.id)
-    }
-  } by {
-    runs_only_if_all_above_do(timeline.tree.shape, clock.id, top.id)
-  }
-}
-
-proof fn clocks_follow<Item: Owned>(after: Timeline<Item>, before: Timeline<Item>) {
-  require identical(after.tree.shape, before.tree.shape)
-
-  claim after.keeps_pace_since(before), after.keeps_pauses_since(before)
-
-  shape = after.tree.shape
-  (start, end) = (before.now.value(), after.now.value())
-  prove every clock: ClockId {
-    if after.is_held(clock) { after.reads(clock).equals(before.reads(clock)) }
-  } by {
-    held_clocks_stop(after, clock)
-    reads_in_order(shape, clock.id, end, start)
-  }
-
-  prove every clock: ClockId {
-    if after.setting(clock) is some(setting) and not setting.is_paused {
-      parent_moved = after.reads(setting.parent).minus(before.reads(setting.parent))
-      after.reads(clock)
-        .minus(before.reads(clock))
-        .equals(setting.speed.value().times(parent_moved))
-    }
-  } by {
-    moves_at_its_rate(shape, clock.id, start, end)
-  }
 }

@@ -1,0 +1,41 @@
+// Lemmas for the claims in nestedclocks.stet.
+
+part of nestedclocks
+
+proof fn held_clocks_stop<Item: Owned>(timeline: Timeline<Item>, clock: ClockId) {
+  claim if timeline.is_held(clock) { not timeline.tree.shape.is_running(clock.id) }
+
+  prove every top: ClockId {
+    if timeline.is_within(clock, top) and timeline.setting(top)?.is_paused == true {
+      not timeline.tree.shape.is_running(clock.id)
+    }
+  } by {
+    runs_only_if_all_above_do(timeline.tree.shape, clock.id, top.id)
+  }
+}
+
+proof fn clocks_follow<Item: Owned>(after: Timeline<Item>, before: Timeline<Item>) {
+  require identical(after.tree.shape, before.tree.shape)
+
+  claim after.keeps_pace_since(before), after.keeps_pauses_since(before)
+
+  shape = after.tree.shape
+  (start, end) = (before.now.value(), after.now.value())
+  prove every clock: ClockId {
+    if after.is_held(clock) { after.reads(clock).equals(before.reads(clock)) }
+  } by {
+    held_clocks_stop(after, clock)
+    reads_in_order(shape, clock.id, end, start)
+  }
+
+  prove every clock: ClockId {
+    if after.setting(clock) is some(setting) and not setting.is_paused {
+      parent_moved = after.reads(setting.parent).minus(before.reads(setting.parent))
+      after.reads(clock)
+        .minus(before.reads(clock))
+        .equals(setting.speed.value().times(parent_moved))
+    }
+  } by {
+    moves_at_its_rate(shape, clock.id, start, end)
+  }
+}
