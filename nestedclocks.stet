@@ -249,6 +249,10 @@ pub fn Timeline.remove_clock(edit self, clock: ClockId) -> List<Item> fails Prob
     }
   }
 
+  claim if succeeds {
+    any serials: List<Int> { (old self).lists_items_within(clock, serials, result) }
+  }
+
   if clock == @real_clock { fail Problem.real_clock_is_fixed }
   serials = @tree.remove(@find(clock))
   proof pruning_keeps_readings(@tree.shape, old @tree.shape, clock.id, @now.value())
@@ -262,9 +266,14 @@ pub fn Timeline.remove_clock(edit self, clock: ClockId) -> List<Item> fails Prob
       )
     }
 
+    invariant items.size == at and every done in 0..at {
+      (old self).holds(TimerId { serial: serials[done] }, items[done])
+    }
+
     items.push(take_timer(edit @timers, serial).item)
   }
 
+  prove (old self).lists_items_within(clock, serials, items)
   items
 }
 

@@ -74,6 +74,16 @@ spec fn Timeline.has_dropped(self, before: Timeline<Item>, timer: TimerId) -> Bo
   @waiting(timer) is none and every other: TimerId { other == timer or @keeps(before, other) }
 }
 
+// Whether `serials` are the timers at and beneath a clock, in order, and `items` are their items.
+spec fn Timeline.lists_items_within(self, clock: ClockId, serials: [Int], items: [Item]) -> Bool {
+  items.size == serials.size
+    and (every serial: Int {
+      serials.has(serial) == @tree.has_timer_within(serial, clock.id)
+    })
+    and (every at in 1..serials.size { serials[at - 1] < serials[at] })
+    and every at, serial in serials { @holds(TimerId { serial }, items[at]) }
+}
+
 // Whether time has run from `before` to the next timer and released it, or else run to `until`
 // because no timer is due by then.
 spec fn Timeline.has_stepped(

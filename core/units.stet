@@ -14,11 +14,19 @@ pub Time is Equal
 pub trait AsTime { as_time(self) -> Time }
 
 pub Time is AsTime {
-  fn as_time(self) -> Time { self }
+  fn as_time(self) -> Time {
+    claim result == self
+
+    self
+  }
 }
 
 pub Duration is AsTime {
-  fn as_time(self) -> Time { Time.of(self) }
+  fn as_time(self) -> Time {
+    claim result.value().equals(Fraction { top: @micros(), bottom: 1 })
+
+    Time.of(self)
+  }
 }
 
 const second = Ratio.whole(1s.micros())
