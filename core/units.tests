@@ -51,3 +51,12 @@ test "a time's float is the nearest one" (top: i32, bottom: u32) {
   divisor = Int(bottom) + 1
   expect Time.seconds(top, divisor).float_seconds() == F64(top) / F64(divisor)
 }
+
+test "rounding gives an answer right up to the ends of its range" {
+  sign = each(1, -1)
+  longest = sign * (1 << 60) * 1us
+  expect Time.of(longest).to_duration(:floor) == longest
+  most = sign * Int.max_value()
+  expect Time.seconds(most).in_units(1s, :floor) == most
+  expect Time.seconds(most).times(2).in_units(1s, :floor) is none
+}

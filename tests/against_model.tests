@@ -128,6 +128,10 @@ fn Pair.expect_agreement(self) {
     id = @clocks[at]
     if clock.is_removed {
       expect @timeline.reading(id) fails :no_such_clock
+      expect @timeline.parent(id) fails :no_such_clock
+      expect @timeline.speed(id) fails :no_such_clock
+      expect @timeline.is_paused(id) fails :no_such_clock
+      expect @timeline.is_running(id) fails :no_such_clock
       continue
     }
 

@@ -1,6 +1,6 @@
 // Ways in which a program will want to hold the package's values.
 
-import nestedclocks { ClockId, Speed, Time, TimerId, Timeline }
+import nestedclocks { ClockId, Problem, Speed, Time, TimerId, Timeline }
 import ./helpers { run }
 
 unique type Voucher { worth: Int }
@@ -41,4 +41,13 @@ test "a timer can be much further off than a Duration reaches" {
   _ = timeline.set_timer(crawl, far, "a")
   expect run(edit timeline, far.times(Int.max_value()).sub(1us)) == ""
   expect run(edit timeline, 1us) == "a@85070591730234615847396907784232501249s"
+}
+
+test "a refusal can be shown to a person" {
+  expect Problem.all.map(problem => "{problem}") == [
+    "that clock isn't in the timeline",
+    "that time has already passed",
+    "the real clock can't be changed",
+    "a clock can't be moved beneath itself",
+  ]
 }

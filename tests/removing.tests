@@ -1,4 +1,4 @@
-import nestedclocks { Speed, Time, Timeline }
+import nestedclocks { ClockId, Speed, Time, Timeline }
 import ./helpers { run }
 
 test "a canceled timer gives back its item, once, and is never released" {
@@ -45,4 +45,14 @@ test "a removed clock's id doesn't lead to a clock that's added later" {
   expect timeline.reading(gone) fails :no_such_clock
   expect timeline.set_parent(later, gone) fails :no_such_clock
   expect timeline.remove_clock(gone) fails :no_such_clock
+}
+
+test "no clock's id is given out twice, however often its place is reused" {
+  var timeline = Timeline<Text>.new(), seen = Set<ClockId>()
+  for _ in 0..70_000 {
+    clock = timeline.add_clock(timeline.real_clock)
+    expect not seen.has(clock)
+    seen.add(clock)
+    _ = timeline.remove_clock(clock)
+  }
 }
