@@ -228,7 +228,6 @@ pub fn Timeline.set_parent(edit self, clock: ClockId, parent: ClockId) fails Pro
   if @tree.is_within(@find(parent), clock.id) { fail Problem.beneath_itself }
   reading = @reading(clock)
   dial = @dial_under(parent.id, reading, @speed(clock), @is_paused(clock))
-  proof compares_alike(reading.value(), @reads(clock), dial.shows(@reads(parent)))
   @tree.move(clock.id, parent.id, dial)
   proof relinking_keeps_readings(@tree.shape, old @tree.shape, clock.id, @now.value())
   proof change_skips_nothing(@tree, old @tree, @now.value())
@@ -273,7 +272,6 @@ pub fn Timeline.remove_clock(edit self, clock: ClockId) -> List<Item> fails Prob
     items.push(take_timer(edit @timers, serial).item)
   }
 
-  prove (old self).lists_items_within(clock, serials, items)
   items
 }
 
@@ -311,7 +309,6 @@ pub fn Timeline.set_timer_at(
   }
 
   (present, due) = (@reading(clock), reading.as_time())
-  proof compares_alike(present.value(), @reads(clock), due.value())
   if present.compare(due) > 0 { fail Problem.in_the_past }
   @add_timer(clock.id, due, item)
 }
@@ -344,7 +341,6 @@ pub fn Timeline.time_left(self, timer: TimerId) -> Time? {
   spec exact = @tree.shape.reading(waiting.clock, @now.value())
   left = due.sub(reading)
   proof subtracts_alike(due.value(), due.value(), reading.value(), exact)
-  proof compares_alike(left.value(), due.value().minus(reading.value()), due.value().minus(exact))
   left
 }
 
@@ -388,10 +384,10 @@ pub fn Timeline.advance(edit self, elapsed: any AsTime) -> List<Due<Item>> fails
   proof adds_alike(@now.value(), @now.value(), length.value(), until.value())
   var released = List<Due<Item>>()
   loop {
-    invariant identical(@tree.shape, old @tree.shape) and @next_serial == old @next_serial
-    invariant not until.value().is_below(@now.value())
-      and not @now.value().is_below((old @now).value())
     invariant @has_released(old self, released)
+
+    // The order holds because time stands at the last release, and no timer due then was set
+    // sooner.
     invariant is_in_order(released)
     invariant if released.last() is some(last) {
       last.real_time == @now and @has_none_before(last.timer)
@@ -399,12 +395,10 @@ pub fn Timeline.advance(edit self, elapsed: any AsTime) -> List<Due<Item>> fails
 
     spec before = self
     next = @step_toward(until)
-    proof order_is_transitive((old @now).value(), before.now.value(), @now.value())
     due = take next else break
     proof reads_in_order(@tree.shape, due.clock.id, before.now.value(), @now.value())
     proof compares_alike(@reads(due.clock), due.reading.value(), before.reads(due.clock))
     prove (old self).was_due(due)
-    prove if released.last() is some(last) { last.is_before(due) }
     released.push(due)
   }
 
@@ -466,7 +460,6 @@ fn Timeline.set_pace(edit self, clock: ClockId, speed: Speed, is_paused: Bool) f
   dial = Dial(reading, parent_reading, speed, is_paused)
   proof shows_alike(@tree.dial(clock.id), parent_reading.value(), @reads(parent), reading.value())
   proof shows_alike(dial, parent_reading.value(), @reads(parent), reading.value())
-  proof compares_alike(reading.value(), @reads(clock), dial.shows(@reads(parent)))
   @tree.set_dial(clock.id, dial)
   proof relinking_keeps_readings(@tree.shape, old @tree.shape, clock.id, @now.value())
   proof change_skips_nothing(@tree, old @tree, @now.value())

@@ -71,7 +71,4 @@ pub proof fn shows_alike(dial: Dial, parent: Fraction, alike: Fraction, shown: F
   require parent.equals(alike), shown.equals(dial.shows(parent))
 
   claim shown.equals(dial.shows(alike))
-
-  shows_in_order(dial, parent, alike)
-  compares_alike(shown, dial.shows(parent), dial.shows(alike))
 }

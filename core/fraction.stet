@@ -62,11 +62,6 @@ pub proof fn adds_alike(a: Fraction, alike: Fraction, other: Fraction, sum: Frac
 
   claim sum.equals(alike.plus(other))
   claim if other.top >= 0 { not sum.is_below(alike) }
-
-  prove a.plus(other).equals(alike.plus(other))
-
-  compares_alike(sum, a.plus(other), alike.plus(other))
-  compares_alike(sum, alike.plus(other), alike)
 }
 
 // Nor does rounding.

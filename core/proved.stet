@@ -36,7 +36,6 @@ pub fn keeps_pace(dial: Dial, start: Time, end: Time) -> (Time, Time) {
   spec to = dial.shows(end.value())
   proof offset_cancels(dial.offset.value(), dial.rate(), start.value(), end.value())
   proof subtracts_alike(last.value(), to, first.value(), from)
-  proof compares_alike(last.value().minus(first.value()), to.minus(from), expected)
   (first, last)
 }
 

@@ -128,9 +128,6 @@ fn settle(edit entries: [Entry], edit positions: [Size], start: Size) {
       and is_indexed(entries, positions)
       and is_in_order_around(entries, at)
     invariant at == 0 or not precedes(entries[at].deadline, entries[(at - 1) / 2].deadline)
-    invariant every ticket: Ticket {
-      held(entries, positions, ticket) == held(old entries, old positions, ticket)
-    }
 
     var child = 2 * at + 1
     if child + 1 < entries.size and entries[child + 1].deadline.is_before(entries[child].deadline) {

@@ -287,6 +287,7 @@ fn Tree.prune(edit self, top: NodeId) -> List<Int> {
   _ = @children.remove_member(top)
   var doomed: List<NodeId> = [top], serials = List<Int>()
   while doomed.pop() is some(id) {
+    // A clock beneath `top` is gone, is doomed or still hangs from its parent. No other is touched.
     invariant every other in doomed { @shape.is_within(other, top) }
     invariant every other: NodeId {
       if @shape.is_within(other, top) {
@@ -318,7 +319,6 @@ fn Tree.prune(edit self, top: NodeId) -> List<Int> {
     node = @clocks.remove(id) else panic("a clock in the tree exists")
     spec listed = serials
     for at, entry in node.queue.entries {
-      invariant every serial in serials { (old self).has_timer_within(serial, top) }
       invariant every serial in listed { serials.has(serial) }
       invariant every done in 0..at { serials.has(node.queue.entries[done].deadline.serial) }
 
@@ -349,6 +349,7 @@ fn Tree.update_above(edit self, start: NodeId) {
 
   var id = start
   while @children.owner_of(id) is some(parent) {
+    // Each step leaves the tree whole, and may put only the parent out of date.
     invariant @is_consistent() and @means_the_same_as(old self)
     invariant every other: NodeId {
       if other == start or (old self).is_up_to_date(other) { other == id or @is_up_to_date(other) }

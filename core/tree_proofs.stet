@@ -167,14 +167,6 @@ pub proof fn change_skips_nothing(after: Tree, before: Tree, now: Fraction) {
     if after.alarms.get(serial) is some(alarm) {
       not alarm.due.value().is_below(after.shape.reading(alarm.clock, now))
     }
-  } by {
-    if after.alarms.get(serial) is some(alarm) {
-      compares_alike(
-        after.shape.reading(alarm.clock, now),
-        before.shape.reading(alarm.clock, now),
-        alarm.due.value(),
-      )
-    }
   }
 }
 
@@ -196,11 +188,6 @@ pub proof fn running_skips_nothing(tree: Tree, now: Fraction, until: Fraction) {
     due = first.due.value()
     if tree.alarms.get(first.serial) is some(alarm) {
       reads_in_order(tree.shape, alarm.clock, due, now)
-      compares_alike(
-        tree.shape.reading(alarm.clock, due),
-        alarm.due.value(),
-        tree.shape.reading(alarm.clock, now),
-      )
     }
 
     prove every serial: Int {
@@ -223,11 +210,6 @@ pub proof fn running_skips_nothing(tree: Tree, now: Fraction, until: Fraction) {
       timer_waits(tree, serial, now, until)
       if tree.alarms.get(serial) is some(alarm) and tree.next() is some(first) {
         reads_in_order(tree.shape, alarm.clock, until, first.due.value())
-        order_is_transitive(
-          tree.shape.reading(alarm.clock, until),
-          tree.shape.reading(alarm.clock, first.due.value()),
-          alarm.due.value(),
-        )
       }
     }
   }
@@ -327,7 +309,6 @@ proof fn root_is_no_later(tree: Tree, id: NodeId, ticket: Ticket) {
         reading = link.dial.shows(parent_reading)
         shows_in_order(link.dial, parent_reading, sent.due.value())
         compares_alike(link.dial.shows(sent.due.value()), own.due.value(), reading)
-        prove is_no_later(reading, first.serial, own.due.value(), own.serial)
         order_is_transitive(reading, own.due.value(), deadline.due.value())
       }
     }
@@ -361,7 +342,6 @@ proof fn stays_within(tree: Tree, top: NodeId, id: NodeId, ticket: Ticket) {
   if tree.held(id, ticket) is not none and tree.senders.get((id, ticket)) is some(child) {
     prove tree.is_up_to_date(child)
     if tree.clocks.get(child) is some(node) and node.queue.entries.first() is some(entry) {
-      prove tree.held(child, entry.ticket) == entry.deadline
       stays_within(tree, top, child, entry.ticket)
     }
   }
