@@ -6,14 +6,14 @@ pub module
 part terms, proofs/timeline
 
 import ./core/dial { Dial, shows_alike }
-import ./core/fraction { adds_alike, compares_alike, order_is_transitive, subtracts_alike }
+import ./core/fraction { adds_alike, compares_alike, subtracts_alike }
 import ./core/queue { Deadline, Ticket }
 import ./core/ratio
 import ./core/shape {
   moves_at_its_rate, pruning_keeps_readings, reads_in_order, relinking_keeps_readings,
   runs_only_if_all_above_do,
 }
-import ./core/tree { Alarm, NodeId, Tree, change_skips_nothing, running_skips_nothing }
+import ./tree { NodeId, Tree, change_skips_nothing, running_skips_nothing }
 import ./core/units
 
 pub type Time = units.Time

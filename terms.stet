@@ -1,5 +1,5 @@
 // The terms that the claims in nestedclocks.stet are written in. None of this is compiled.
-// core/shape.stet says what a clock reads, and core/tree_proofs.stet when a timer is due.
+// core/shape.stet says what a clock reads, and proofs/tree.stet when a timer is due.
 
 part of nestedclocks
 

@@ -1,6 +1,6 @@
 // How one clock's reading follows its parent's.
 
-import ./fraction { Fraction, compares_alike }
+import ./fraction { Fraction }
 import ./ratio { Ratio }
 import ./units { Speed, Time }
 
@@ -45,7 +45,7 @@ pub fn Dial.parent_at(self, reading: Time) -> Time? {
   Time { micros: reading.micros.sub(@offset).div(@speed.ratio) }
 }
 
-internal spec fn Dial.rate(self) -> Fraction {
+pub spec fn Dial.rate(self) -> Fraction {
   if @is_paused { Fraction { top: 0, bottom: 1 } } else { @speed.ratio.value() }
 }
 
@@ -55,7 +55,7 @@ pub spec fn Dial.shows(self, parent: Fraction) -> Fraction {
 
 // A clock that runs keeps its parent's readings in order, and one that doesn't shows them all
 // alike.
-internal proof fn shows_in_order(dial: Dial, a: Fraction, b: Fraction) {
+pub proof fn shows_in_order(dial: Dial, a: Fraction, b: Fraction) {
   claim dial.shows(a).equals(dial.shows(b)) == (dial.rate().top == 0 or a.equals(b))
   claim dial.shows(a).is_below(dial.shows(b)) == (dial.rate().top > 0 and a.is_below(b))
 

@@ -4,7 +4,7 @@
 import idmap { Id }
 import ./dial { Dial, shows_alike, shows_in_order }
 import ./fraction { Fraction, offset_cancels }
-import ./tree { Node, NodeId }
+import ../tree { Node, NodeId }
 
 pub data Link { parent: NodeId, dial: Dial }
 

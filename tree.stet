@@ -3,15 +3,18 @@
 // Each clock has a queue of deadlines, in its own time: one for each of its timers, and one for the
 // first timer beneath each running child. So the root's queue begins with the next timer of all,
 // and a change to a clock only touches the queues above it, however much is beneath it.
+//
+// Its functions are `internal`, since every importer would have to prove a `pub` one's
+// `proved require` again.
 
-part tree_proofs
+part proofs/tree
 
 import idmap { Groups, Id, IdMap }
-import ./dial { Dial, shows_alike, shows_in_order }
-import ./fraction { Fraction, compares_alike, order_is_transitive }
-import ./queue { Deadline, Queue, Ticket, front_is_first }
-import ./shape { Link, Shape, reads_in_order }
-import ./units { Speed, Time }
+import ./core/dial { Dial, shows_alike, shows_in_order }
+import ./core/fraction { Fraction, compares_alike, order_is_transitive }
+import ./core/queue { Deadline, Queue, Ticket, front_is_first }
+import ./core/shape { Link, Shape, reads_in_order }
+import ./core/units { Speed, Time }
 
 // `ticket` is for this clock's deadline in its parent's queue, if it has one there.
 pub type Node { dial: Dial, queue: Queue = Queue(), ticket: Ticket? = none }
@@ -35,7 +38,7 @@ pub type Tree {
     proof_only(SpecMap<(NodeId, Ticket), NodeId>()),
 }
 
-pub fn Tree.new() -> Tree {
+internal fn Tree.new() -> Tree {
   claim result.is_valid()
   claim every id: NodeId { result.shape.has(id) == (id == result.root) }
   claim every serial: Int { result.alarms.get(serial) is none }
@@ -46,7 +49,7 @@ pub fn Tree.new() -> Tree {
   Tree { root, clocks, children: Groups.new(), shape: proof_only(Shape.new(root)) }
 }
 
-pub fn Tree.has(self, id: NodeId) -> Bool {
+internal fn Tree.has(self, id: NodeId) -> Bool {
   proved require @is_valid()
 
   claim result == @shape.has(id)
@@ -54,7 +57,7 @@ pub fn Tree.has(self, id: NodeId) -> Bool {
   @clocks.has(id)
 }
 
-pub fn Tree.parent(self, id: NodeId) -> NodeId? {
+internal fn Tree.parent(self, id: NodeId) -> NodeId? {
   proved require @is_valid()
 
   claim result == @shape.link(id)?.parent
@@ -62,7 +65,7 @@ pub fn Tree.parent(self, id: NodeId) -> NodeId? {
   @children.owner_of(id)
 }
 
-pub fn Tree.dial(self, id: NodeId) -> read Dial {
+internal fn Tree.dial(self, id: NodeId) -> read Dial {
   proved require @is_valid()
 
   claim if @shape.link(id) is some(link) { result == link.dial }
@@ -71,7 +74,7 @@ pub fn Tree.dial(self, id: NodeId) -> read Dial {
 }
 
 // Returns what a clock reads at the real time `now`.
-pub fn Tree.reading(self, id: NodeId, now: Time) -> Time {
+internal fn Tree.reading(self, id: NodeId, now: Time) -> Time {
   proved require @is_valid(), @shape.has(id)
 
   claim result.value().equals(@shape.reading(id, now.value()))
@@ -91,7 +94,7 @@ pub fn Tree.reading(self, id: NodeId, now: Time) -> Time {
   reading
 }
 
-pub fn Tree.is_running(self, id: NodeId) -> Bool {
+internal fn Tree.is_running(self, id: NodeId) -> Bool {
   proved require @is_valid(), @shape.has(id)
 
   claim result == @shape.is_running(id)
@@ -100,7 +103,7 @@ pub fn Tree.is_running(self, id: NodeId) -> Bool {
 }
 
 // Whether a clock is `top` or is beneath it. `top` isn't the root.
-pub fn Tree.is_within(self, id: NodeId, top: NodeId) -> Bool {
+internal fn Tree.is_within(self, id: NodeId, top: NodeId) -> Bool {
   proved require @is_valid(), @shape.has(id), top != @root
 
   claim result == @shape.is_within(id, top)
@@ -109,7 +112,7 @@ pub fn Tree.is_within(self, id: NodeId, top: NodeId) -> Bool {
 }
 
 // Returns the next timer of all, and when it's due in real time.
-pub fn Tree.first(self) -> read Deadline? {
+internal fn Tree.first(self) -> read Deadline? {
   proved require @is_valid()
 
   claim result == @next()
@@ -123,7 +126,7 @@ pub fn Tree.first(self) -> read Deadline? {
 }
 
 // Returns when a timer is due on its own clock.
-pub fn Tree.due(self, clock: NodeId, ticket: Ticket) -> read Time {
+internal fn Tree.due(self, clock: NodeId, ticket: Ticket) -> read Time {
   proved require @is_valid()
 
   claim every serial: Int {
@@ -135,7 +138,7 @@ pub fn Tree.due(self, clock: NodeId, ticket: Ticket) -> read Time {
   @clocks.at(clock).queue.get(ticket).due
 }
 
-pub fn Tree.add(edit self, parent: NodeId, take dial: Dial) -> NodeId {
+internal fn Tree.add(edit self, parent: NodeId, take dial: Dial) -> NodeId {
   proved require @is_valid(), @shape.has(parent)
 
   claim @is_valid(), not (old @shape).has(result)
@@ -149,7 +152,7 @@ pub fn Tree.add(edit self, parent: NodeId, take dial: Dial) -> NodeId {
   id
 }
 
-pub fn Tree.set_dial(edit self, id: NodeId, take dial: Dial) {
+internal fn Tree.set_dial(edit self, id: NodeId, take dial: Dial) {
   proved require @is_valid(), @shape.link(id) is not none
 
   claim @is_valid()
@@ -163,7 +166,7 @@ pub fn Tree.set_dial(edit self, id: NodeId, take dial: Dial) {
   @update_above(id)
 }
 
-pub fn Tree.move(edit self, id: NodeId, parent: NodeId, take dial: Dial) {
+internal fn Tree.move(edit self, id: NodeId, parent: NodeId, take dial: Dial) {
   proved require @is_valid(), @shape.link(id) is not none
   proved require @shape.has(parent), not @shape.is_within(parent, id)
 
@@ -189,7 +192,7 @@ pub fn Tree.move(edit self, id: NodeId, parent: NodeId, take dial: Dial) {
 }
 
 // Removes a clock and all that's beneath it. Returns the timers that were there, in order.
-pub fn Tree.remove(edit self, top: NodeId) -> List<Int> {
+internal fn Tree.remove(edit self, top: NodeId) -> List<Int> {
   proved require @is_valid(), @shape.link(top) is not none
 
   claim @is_valid(), @shape.is_pruned(old @shape, top)
@@ -214,7 +217,7 @@ pub fn Tree.remove(edit self, top: NodeId) -> List<Int> {
   serials
 }
 
-pub fn Tree.add_timer(edit self, clock: NodeId, take deadline: Deadline) -> Ticket {
+internal fn Tree.add_timer(edit self, clock: NodeId, take deadline: Deadline) -> Ticket {
   proved require @is_valid(), @shape.has(clock), @alarms.get(deadline.serial) is none
 
   claim @is_valid(), identical(@shape, old @shape)
@@ -233,7 +236,12 @@ pub fn Tree.add_timer(edit self, clock: NodeId, take deadline: Deadline) -> Tick
 }
 
 // Returns the reading that it was set for.
-pub fn Tree.remove_timer(edit self, serial: ProofOnly<Int>, clock: NodeId, ticket: Ticket) -> Time {
+internal fn Tree.remove_timer(
+  edit self,
+  serial: ProofOnly<Int>,
+  clock: NodeId,
+  ticket: Ticket,
+) -> Time {
   proved require @is_valid()
   proved require @alarms.get(serial) is some(alarm)
     and alarm.clock == clock

@@ -162,12 +162,6 @@ pub proof fn change_skips_nothing(after: Tree, before: Tree, now: Fraction) {
   }
 
   claim after.has_none_overdue(now)
-
-  prove every serial: Int {
-    if after.alarms.get(serial) is some(alarm) {
-      not alarm.due.value().is_below(after.shape.reading(alarm.clock, now))
-    }
-  }
 }
 
 // Nor does running on to any time up to the first deadline, which is never in the past.
