@@ -64,23 +64,31 @@ Exact times can get long. If you keep changing clocks to many different speeds *
 
 ## What's proved
 
-- Adding, subtracting and comparing times is exact at any size, as is the arithmetic on speeds. Where long fractions are reduced, it's checked on every call that nothing is left over.
-- Between one clock and its parent (core/proved.stet):
-  - Setting it from its present reading, with any speed, pause or parent, leaves that reading the same.
-  - It stands still while it's paused, or while its parent does. Otherwise it moves by exactly its speed times what its parent moves.
-  - A due time that's put in the parent's time is neither early nor late.
-- Each clock's queue keeps every deadline until it's removed, and offers the earliest first, with the lower serial number winning a tie.
-- A call that's refused changes nothing.
+These hold of the `Timeline` calls themselves, for a tree of any depth and any number of timers. The claims are in nestedclocks.stet, and terms.stet defines their words.
 
-The proofs are about calls that return, and the last is checked for the item types that the demo and the benchmark use.
+- **True order.** `advance` and `release_next` release each timer once, with its own item, at the exact real time that its clock reaches it. Timers on all clocks come out by that time, and ties in the order they were set. No clock ever gets past a timer that's still waiting.
+- **Time passes as asked.** `advance` goes the whole way, and leaves nothing due on a running clock. So does `release_next` when it returns none, and it never goes past `until`. Real time never goes back.
+- **No drift.** As time passes, a clock that isn't paused moves by exactly its speed times what its parent moves.
+- **A pause stops everything beneath it.** A clock that's paused, or is anywhere beneath one that is, keeps its reading and releases no timer.
+- **No jump.** No call but `advance` and `release_next` changes any clock's reading. A new clock reads zero.
+- **One tree.** The clocks always form one tree. Pausing, resuming, moving or changing a speed changes just that, of just that clock. `remove_clock` removes just what's at and beneath the clock, and returns the items there in the order they were set.
+- **No timer is lost.** It waits for the reading that it was set for until it's released or canceled, or its clock is removed. Its id is never given out again.
+- **Refusals.** A call is refused just when its clock isn't in the timeline, its time has passed by any amount, or it would change the real clock or move a clock beneath itself. It then changes nothing.
+- **Answers.** `reading`, `parent`, `speed`, `is_paused`, `is_running`, `time_left` and `next_due` agree with all of that.
+- **Exact numbers.** `Time.of`, `Time.seconds` and `Speed.of` make exactly the number that they're given, and `add`, `sub`, `times` and `compare` are exact at any size. When `to_duration` or `in_units` gives an answer, it's rounded as asked.
+
+### Where the proofs stop
+
+- They're about calls that return. That a call ends, and doesn't panic, is only tested.
+- The tree's proofs don't depend on the item type. `Timeline`'s own are made for the item types that the demo and the benchmark use, or for a sample type.
+- They rely on the claims of Stet's own libraries, such as big and idmap. Where long fractions are reduced, it's checked on every call that nothing is left over.
 
 ## What's only tested
 
-Joining those parts into a tree is only tested. So these rules, for a whole timeline, are checked by examples and by comparing random runs with a plain model (tests/model.tests):
+- Which `Problem` a refused call fails with.
+- That a removed clock's id is never given out again.
+- The real clock's own `speed` and `is_paused`.
+- `float_seconds`, printing a Time or a Speed, and when `to_duration` and `in_units` return none.
+- That `==` on times and speeds agrees with their values, which needs fractions to be in lowest terms.
 
-- Timers on all clocks come out in order, once each, at their exact times.
-- A pause stops everything beneath it.
-- No change makes any reading jump.
-- The clocks stay one tree, and the right calls are refused.
-
-Making, multiplying, rounding and printing a Time are also only tested, as is that `==` agrees with `compare`.
+Random runs also compare all that a caller can see with a plain model that shares no code with the package (tests/model.tests). The figures under Cost are only measured.
