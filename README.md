@@ -75,7 +75,7 @@ These hold of the `Timeline` calls themselves, for a tree of any depth and any n
 - **No timer is lost.** It waits for the reading that it was set for until it's released or canceled, or its clock is removed. Its id is never given out again.
 - **Refusals.** A call is refused just when its clock isn't in the timeline, its time has passed by any amount, or it would change the real clock or move a clock beneath itself. It then changes nothing.
 - **Answers.** `reading`, `parent`, `speed`, `is_paused`, `is_running`, `time_left` and `next_due` agree with all of that.
-- **Exact numbers.** `Time.of`, `Time.seconds` and `Speed.of` make exactly the number that they're given, and `add`, `sub`, `times` and `compare` are exact at any size. When `to_duration` or `in_units` gives an answer, it's rounded as asked.
+- **Exact numbers.** `Time.of`, `Time.seconds` and `Speed.of` make exactly the number that they're given, and `add`, `sub`, `times` and `compare` are exact at any size. `to_duration` and `in_units` round as asked, and return none just when the answer doesn't fit or the unit isn't positive.
 
 ### Where the proofs stop
 
@@ -88,7 +88,7 @@ These hold of the `Timeline` calls themselves, for a tree of any depth and any n
 - Which `Problem` a refused call fails with.
 - That a removed clock's id is never given out again.
 - The real clock's own `speed` and `is_paused`.
-- `float_seconds`, printing a Time or a Speed, and when `to_duration` and `in_units` return none.
+- `float_seconds`, and printing a Time or a Speed.
 - That `==` on times and speeds agrees with their values, which needs fractions to be in lowest terms.
 
 Random runs also compare all that a caller can see with a plain model that shares no code with the package (tests/model.tests). The figures under Cost are only measured.

@@ -65,10 +65,17 @@ pub proof fn adds_alike(a: Fraction, alike: Fraction, other: Fraction, sum: Frac
 }
 
 // Nor does rounding.
-pub proof fn rounds_alike(a: Fraction, alike: Fraction, whole: Int, rounding: Round) {
-  require a.equals(alike), a.rounds_to(whole, rounding)
+pub proof fn rounds_alike(a: Fraction, alike: Fraction, rounding: Round) {
+  require a.equals(alike)
 
-  claim alike.rounds_to(whole, rounding)
+  claim every whole: Int {
+    a.rounds_to(whole, rounding) == alike.rounds_to(whole, rounding)
+  }
+}
+
+// Each way of rounding has just one answer.
+pub proof fn rounds_one_way(a: Fraction, whole: Int, other: Int, rounding: Round) {
+  claim if a.rounds_to(whole, rounding) and a.rounds_to(other, rounding) { whole == other }
 }
 
 // How far a line moves doesn't depend on where it starts.

@@ -4,7 +4,7 @@
 // still fit in two Ints, and those are worked on without allocating.
 
 import big { Integer }
-import ./fraction { Fraction }
+import ./fraction { Fraction, rounds_one_way }
 
 // A fraction in lowest terms. It's `large` only if it doesn't fit `small`, so each number has one
 // form and `==` compares values.
@@ -99,9 +99,18 @@ pub fn Ratio.sign(self) -> Int {
 // Returns none if the rounded number doesn't fit in an Int.
 pub fn Ratio.to_int(self, rounding: Round) -> Int? {
   claim if result is some(whole) { @value().rounds_to(whole, rounding) }
+  claim every whole in Int.min_value()..=Int.max_value() {
+    if @value().rounds_to(whole, rounding) { result == whole }
+  }
 
   wide = @wide()
   rounded = wide.top.div_rounded(wide.bottom, rounding) else panic("a denominator isn't zero")
+  prove every whole: Int {
+    if @value().rounds_to(whole, rounding) { whole == rounded.value() }
+  } by {
+    rounds_one_way(@value(), whole, rounded.value(), rounding)
+  }
+
   rounded.to_int()
 }
 

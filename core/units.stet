@@ -64,6 +64,7 @@ pub fn Time.times(self, count: Int) -> Time {
 
 // Returns -1, 0 or 1, as this time is less than, equal to or greater than the other.
 pub fn Time.compare(self, other: any AsTime) -> Int {
+  claim -1 <= result <= 1
   claim (result < 0) == @value().is_below(other.as_time().value())
   claim (result == 0) == @value().equals(other.as_time().value())
 
@@ -73,6 +74,9 @@ pub fn Time.compare(self, other: any AsTime) -> Int {
 // Rounds to whole microseconds. Returns none if the result is outside a Duration's range.
 pub fn Time.to_duration(self, rounding: Round) -> Duration? {
   claim if result is some(duration) { @value().rounds_to(duration.micros(), rounding) }
+  claim every duration: Duration {
+    if @value().rounds_to(duration.micros(), rounding) { result == duration }
+  }
 
   Duration.checked_from_micros(try @micros.to_int(rounding))
 }
@@ -85,12 +89,17 @@ pub fn Time.in_units(self, unit: any AsTime, rounding: Round) -> Int? {
       and @value().over(unit.as_time().value()).rounds_to(count, rounding)
   }
 
+  claim if unit.as_time().value().top > 0 {
+    every count in Int.min_value()..=Int.max_value() {
+      if @value().over(unit.as_time().value()).rounds_to(count, rounding) { result == count }
+    }
+  }
+
   length = unit.as_time().micros
   if length.sign() <= 0 { return none }
   units = @micros.div(length)
-  count = try units.to_int(rounding)
-  proof rounds_alike(units.value(), @value().over(length.value()), count, rounding)
-  count
+  proof rounds_alike(units.value(), @value().over(length.value()), rounding)
+  units.to_int(rounding)
 }
 
 // Returns the nearest float, for drawing or animating, or none if that would be infinite.

@@ -60,3 +60,7 @@ test "rounding gives an answer right up to the ends of its range" {
   expect Time.seconds(most).in_units(1s, :floor) == most
   expect Time.seconds(most).times(2).in_units(1s, :floor) is none
 }
+
+test "a unit can be shorter than a microsecond" {
+  expect Time.of(1ms).in_units(Time.seconds(1, 1_000_000_000), each(Round.all)) == 1_000_000
+}
