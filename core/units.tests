@@ -64,3 +64,97 @@ test "rounding gives an answer right up to the ends of its range" {
 test "a unit can be shorter than a microsecond" {
   expect Time.of(1ms).in_units(Time.seconds(1, 1_000_000_000), each(Round.all)) == 1_000_000
 }
+
+// A whole number of microseconds plus a product of fractions, so that a time can be long, tiny or
+// the least bit off a Duration.
+data Recipe { base: Duration, factors: List<(Int, Divisor)> }
+
+fn Recipe.time(self) -> Time {
+  var extra = Ratio.whole(1)
+  for (top, bottom) in @factors.first_items(20) { extra = extra.mul(Ratio.of(top, bottom)) }
+  Time.of(@base).add(Time { micros: extra })
+}
+
+const tiniest = List.filled(20, (1, Divisor(Int.max_value())))
+
+const hard_times: List<Recipe> = [
+  Recipe { base: 1.5s, factors: tiniest },
+  Recipe { base: -1.5s, factors: tiniest },
+  Recipe { base: 0s, factors: tiniest },
+  // Its float is subnormal.
+  Recipe { base: 0s, factors: copy tiniest[..16] + [(1, 1 << 20)] },
+  // Rounding its two terms to floats, and then dividing, gives the wrong one.
+  Recipe { base: 0s, factors: [((1 << 53) + 1, 3), (1_000_000, 7)] },
+]
+
+fn power_of_two(exponent: Int) -> Ratio {
+  var power = Ratio.whole(1)
+  for _ in 0..exponent.abs() {
+    power = power.mul(if exponent > 0 { Ratio.whole(2) } else { Ratio.of(1, 2) })
+  }
+
+  power
+}
+
+// The exact value of the positive float that has these bits.
+fn value_of_bits(bits: Int) -> Ratio {
+  (exponent, fraction) = (bits >> 52, bits & ((1 << 52) - 1))
+  significand = if exponent == 0 { fraction } else { fraction + (1 << 52) }
+  Ratio.whole(significand).mul(power_of_two(max(exponent, 1) - 1075))
+}
+
+fn expect_nearest_float(time: Time) {
+  sign = if time.micros.sign() < 0 { -1 } else { 1 }
+  twice = time.micros.mul(Ratio.of(2 * sign, 1_000_000))
+  float = time.float_seconds() else {
+    expect twice.compare(power_of_two(1025).sub(power_of_two(971))) >= 0
+    return
+  }
+
+  expect float * F64(sign) >= 0.0
+  bits = Int(float.abs().bits())
+  value = value_of_bits(bits)
+  expect twice.compare(value.add(value_of_bits(bits + 1))) <= 0
+  if bits > 0 {
+    expect twice.compare(value.add(value_of_bits(bits - 1))) >= 0
+  }
+}
+
+// Reads a number such as "-1.25" or "1/3".
+fn read_number(text: Str) -> Ratio {
+  if text.strip_prefix("-") is some(rest) { return Ratio.whole(0).sub(read_number(rest)) }
+  if text.cut('/') is (top, some(bottom)) { return read_number(top).div(read_number(bottom)) }
+  var number = Ratio.whole(0)
+  for byte in text.replace(".", "").bytes {
+    digit = byte.to_digit(10) else panic("that isn't a number")
+    number = number.mul(Ratio.whole(10)).add(Ratio.whole(digit))
+  }
+
+  number.div(Ratio.whole(10.pow((text.cut('.').1 else "").size)))
+}
+
+fn expect_exact_text(time: Time) {
+  text = "{time}"
+  (number, micros) = if text.strip_suffix("ms") is some(ms) {
+    (ms, 1000)
+  } else {
+    (text.strip_suffix("s") else panic("it has no unit"), 1_000_000)
+  }
+
+  expect read_number(number).mul(Ratio.whole(micros)) == time.micros
+}
+
+test "any time prints exactly, and no float is nearer to it than its own" (recipe: Recipe) {
+  expect_exact_text(recipe.time())
+  expect_nearest_float(recipe.time())
+}
+
+test "so does a time that's tiny, or that a float can barely tell from another" {
+  time = hard_times[each(0..hard_times.size)].time()
+  expect_exact_text(time)
+  expect_nearest_float(time)
+}
+
+test "any speed prints exactly" (top: Numerator, bottom: Divisor) {
+  expect read_number("{Speed.of(top, bottom)}") == Ratio.of(top, bottom)
+}
