@@ -123,7 +123,7 @@ pub fn Timeline.new() -> Timeline<Item> {
 // Adds a running clock that reads zero now.
 pub fn Timeline.add_clock(edit self, parent: ClockId, speed: Speed = Speed.of(1)) -> ClockId
     fails Problem {
-  claim succeeds == (old self).has(parent)
+  claim if (old self).has(parent) { succeeds } else { fails :no_such_clock }
   claim if succeeds {
     not (old self).has(result)
       and @is_changed(old self, result, Setting { parent, speed, is_paused: false })
@@ -141,7 +141,7 @@ pub fn Timeline.add_clock(edit self, parent: ClockId, speed: Speed = Speed.of(1)
 }
 
 pub fn Timeline.reading(self, clock: ClockId) -> Time fails Problem {
-  claim succeeds == @has(clock)
+  claim if @has(clock) { succeeds } else { fails :no_such_clock }
   claim if succeeds { result.value().equals(@reads(clock)) }
 
   @tree.reading(@find(clock), @now)
@@ -149,7 +149,7 @@ pub fn Timeline.reading(self, clock: ClockId) -> Time fails Problem {
 
 // Returns none for the real clock.
 pub fn Timeline.parent(self, clock: ClockId) -> ClockId? fails Problem {
-  claim succeeds == @has(clock)
+  claim if @has(clock) { succeeds } else { fails :no_such_clock }
   claim if succeeds { result == @setting(clock)?.parent }
 
   ClockId { id: try @tree.parent(@find(clock)) }
@@ -157,7 +157,7 @@ pub fn Timeline.parent(self, clock: ClockId) -> ClockId? fails Problem {
 
 // Returns the clock's own speed, which it keeps while it's paused.
 pub fn Timeline.speed(self, clock: ClockId) -> Speed fails Problem {
-  claim succeeds == @has(clock)
+  claim if @has(clock) { succeeds } else { fails :no_such_clock }
   claim if @setting(clock) is some(setting) { succeeds and result == setting.speed }
 
   @tree.dial(@find(clock)).speed
@@ -165,7 +165,7 @@ pub fn Timeline.speed(self, clock: ClockId) -> Speed fails Problem {
 
 // Whether this clock itself has been paused. See also `is_running`.
 pub fn Timeline.is_paused(self, clock: ClockId) -> Bool fails Problem {
-  claim succeeds == @has(clock)
+  claim if @has(clock) { succeeds } else { fails :no_such_clock }
   claim if @setting(clock) is some(setting) { succeeds and result == setting.is_paused }
 
   @tree.dial(@find(clock)).is_paused
@@ -174,7 +174,7 @@ pub fn Timeline.is_paused(self, clock: ClockId) -> Bool fails Problem {
 // Whether the clock moves with real time: neither it nor any clock above it is paused or at
 // speed 0.
 pub fn Timeline.is_running(self, clock: ClockId) -> Bool fails Problem {
-  claim succeeds == @has(clock)
+  claim if @has(clock) { succeeds } else { fails :no_such_clock }
   claim if succeeds { result == @tree.shape.is_running(clock.id) }
 
   @tree.is_running(@find(clock))
@@ -185,7 +185,7 @@ pub fn Timeline.pause(edit self, clock: ClockId) fails Problem {
   claim if (old self).setting(clock) is some(was) {
     succeeds and @is_changed(old self, clock, Setting { ..was, is_paused: true })
   } else {
-    fails
+    fails problem and (old self).bars_changing(clock, problem)
   }
 
   @set_pace(clock, @speed(clock), is_paused: true)
@@ -196,7 +196,7 @@ pub fn Timeline.resume(edit self, clock: ClockId) fails Problem {
   claim if (old self).setting(clock) is some(was) {
     succeeds and @is_changed(old self, clock, Setting { ..was, is_paused: false })
   } else {
-    fails
+    fails problem and (old self).bars_changing(clock, problem)
   }
 
   @set_pace(clock, @speed(clock), is_paused: false)
@@ -207,7 +207,7 @@ pub fn Timeline.set_speed(edit self, clock: ClockId, speed: Speed) fails Problem
   claim if (old self).setting(clock) is some(was) {
     succeeds and @is_changed(old self, clock, Setting { ..was, speed })
   } else {
-    fails
+    fails problem and (old self).bars_changing(clock, problem)
   }
 
   @set_pace(clock, speed, @is_paused(clock))
@@ -220,6 +220,12 @@ pub fn Timeline.set_parent(edit self, clock: ClockId, parent: ClockId) fails Pro
     == ((old self).setting(clock) is not none
       and (old self).has(parent)
       and not (old self).is_within(parent, clock))
+  claim if fails problem {
+    (old self).bars_changing(clock, problem)
+      or (problem is :no_such_clock and not (old self).has(parent))
+      or (problem is :beneath_itself and (old self).is_within(parent, clock))
+  }
+
   claim if succeeds and (old self).setting(clock) is some(was) {
     @is_changed(old self, clock, Setting { ..was, parent })
   }
@@ -237,6 +243,7 @@ pub fn Timeline.set_parent(edit self, clock: ClockId, parent: ClockId) fails Pro
 // there, in the order they were set.
 pub fn Timeline.remove_clock(edit self, clock: ClockId) -> List<Item> fails Problem {
   claim succeeds == ((old self).setting(clock) is not none)
+  claim if fails problem { (old self).bars_changing(clock, problem) }
   claim if succeeds { @tree.shape.is_pruned(old @tree.shape, clock.id) }
   claim if succeeds {
     every timer: TimerId {
@@ -279,6 +286,11 @@ pub fn Timeline.remove_clock(edit self, clock: ClockId) -> List<Item> fails Prob
 pub fn Timeline.set_timer(edit self, clock: ClockId, delay: any AsTime, take item: Item) -> TimerId
     fails Problem {
   claim succeeds == ((old self).has(clock) and delay.as_time().value().top >= 0)
+  claim if fails problem {
+    (problem is :no_such_clock and not (old self).has(clock))
+      or (problem is :in_the_past and delay.as_time().value().top < 0)
+  }
+
   claim if succeeds { @has_added(old self, result, item) }
   claim if succeeds {
     @waiting(result) is some(set)
@@ -303,6 +315,10 @@ pub fn Timeline.set_timer_at(
 ) -> TimerId fails Problem {
   claim succeeds
     == ((old self).has(clock) and not reading.as_time().value().is_below((old self).reads(clock)))
+  claim if fails {
+    if (old self).has(clock) { fails :in_the_past } else { fails :no_such_clock }
+  }
+
   claim if succeeds { @has_added(old self, result, item) }
   claim if succeeds {
     @waiting(result) == Waiting { clock, due: reading.as_time() }
@@ -359,7 +375,7 @@ pub fn Timeline.next_due(self) -> Time? {
 // Lets real time pass, and returns the timers that came due, in order. To change anything at the
 // instant that a timer is due, use `release_next`.
 pub fn Timeline.advance(edit self, elapsed: any AsTime) -> List<Due<Item>> fails Problem {
-  claim succeeds == (elapsed.as_time().value().top >= 0)
+  claim if elapsed.as_time().value().top >= 0 { succeeds } else { fails :in_the_past }
   claim if succeeds {
     @keeps_pace_since(old self) and @keeps_pauses_since(old self)
   }
@@ -409,7 +425,12 @@ pub fn Timeline.advance(edit self, elapsed: any AsTime) -> List<Due<Item>> fails
 // Lets real time pass until the next timer is due, and returns that timer. If none is due by the
 // real time `until`, it stops there and returns none.
 pub fn Timeline.release_next(edit self, until: any AsTime) -> Due<Item>? fails Problem {
-  claim fails == until.as_time().value().is_below((old @now).value())
+  claim if until.as_time().value().is_below((old @now).value()) {
+    fails :in_the_past
+  } else {
+    succeeds
+  }
+
   claim if succeeds {
     @keeps_pace_since(old self) and @keeps_pauses_since(old self)
   }
@@ -448,7 +469,7 @@ fn Timeline.set_pace(edit self, clock: ClockId, speed: Speed, is_paused: Bool) f
   claim if (old self).setting(clock) is some(was) {
     succeeds and @is_changed(old self, clock, Setting { ..was, speed, is_paused })
   } else {
-    fails
+    fails problem and (old self).bars_changing(clock, problem)
   }
 
   claim @reads_as(old self)

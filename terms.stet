@@ -27,6 +27,12 @@ spec fn Timeline.setting(self, clock: ClockId) -> Setting? {
   }
 }
 
+// Whether `problem` is a true reason why this clock can't be changed or removed.
+spec fn Timeline.bars_changing(self, clock: ClockId, problem: Problem) -> Bool {
+  (problem is :real_clock_is_fixed and clock == @real_clock)
+    or (problem is :no_such_clock and not @has(clock))
+}
+
 // Whether the clocks are those of `before`, except that one has this setting.
 spec fn Timeline.is_changed(
   self,
