@@ -74,7 +74,7 @@ These hold of the `Timeline` calls themselves, for a tree of any depth and any n
 - **One tree.** The clocks always form one tree. Pausing, resuming, moving or changing a speed changes just that, of just that clock. `remove_clock` removes just what's at and beneath the clock, and returns the items there in the order they were set.
 - **No timer is lost.** It waits for the reading that it was set for until it's released or canceled, or its clock is removed. Its id is never given out again.
 - **Refusals.** A call is refused just when its clock isn't in the timeline, its time has passed by any amount, or it would change the real clock or move a clock beneath itself. Its `Problem` is a true reason, and it changes nothing.
-- **Answers.** `reading`, `parent`, `speed`, `is_paused`, `is_running`, `time_left` and `next_due` agree with all of that.
+- **Answers.** `reading`, `parent`, `speed`, `is_paused`, `is_running`, `time_left` and `next_due` agree with all of that. The real clock has speed 1 and is never paused.
 - **Exact numbers.** `Time.of`, `Time.seconds` and `Speed.of` make exactly the number that they're given, and `add`, `sub`, `times` and `compare` are exact at any size. `to_duration` and `in_units` round as asked, and return none just when the answer doesn't fit or the unit isn't positive.
 
 ### Where the proofs stop
@@ -86,7 +86,6 @@ These hold of the `Timeline` calls themselves, for a tree of any depth and any n
 ## What's only tested
 
 - That a removed clock's id is never given out again.
-- The real clock's own `speed` and `is_paused`.
 - `float_seconds`, and printing a Time or a Speed.
 - That `==` on times and speeds agrees with their values, which needs fractions to be in lowest terms.
 

@@ -159,6 +159,7 @@ pub fn Timeline.parent(self, clock: ClockId) -> ClockId? fails Problem {
 pub fn Timeline.speed(self, clock: ClockId) -> Speed fails Problem {
   claim if @has(clock) { succeeds } else { fails :no_such_clock }
   claim if @setting(clock) is some(setting) { succeeds and result == setting.speed }
+  claim if clock == @real_clock { succeeds and result.is_normal() }
 
   @tree.dial(@find(clock)).speed
 }
@@ -167,6 +168,7 @@ pub fn Timeline.speed(self, clock: ClockId) -> Speed fails Problem {
 pub fn Timeline.is_paused(self, clock: ClockId) -> Bool fails Problem {
   claim if @has(clock) { succeeds } else { fails :no_such_clock }
   claim if @setting(clock) is some(setting) { succeeds and result == setting.is_paused }
+  claim if clock == @real_clock { succeeds and not result }
 
   @tree.dial(@find(clock)).is_paused
 }

@@ -69,6 +69,7 @@ internal fn Tree.dial(self, id: NodeId) -> read Dial {
   proved require @is_valid()
 
   claim if @shape.link(id) is some(link) { result == link.dial }
+  claim if id == @root { result.speed.is_normal() and not result.is_paused }
 
   @clocks.at(id).dial
 }

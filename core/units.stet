@@ -136,3 +136,6 @@ pub Speed is Shown {
 
 // The ratio, for claims.
 pub spec fn Speed.value(self) -> Fraction { @ratio.value() }
+
+// Whether it's 1, for claims.
+pub spec fn Speed.is_normal(self) -> Bool { @value().top == @value().bottom }

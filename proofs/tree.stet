@@ -11,9 +11,11 @@ spec fn Tree.is_consistent(self) -> Bool {
   @is_linked() and @holds_every_timer() and @holds_every_ticket() and @holds_nothing_else()
 }
 
-// The clocks, their parents and their dials are those of `shape`.
+// The clocks, their parents and their dials are those of `shape`, and the root's dial runs at
+// speed 1.
 spec fn Tree.is_linked(self) -> Bool {
   @shape.root == @root
+    and (@clocks.get(@root) is some(top) and top.dial.speed.is_normal() and not top.dial.is_paused)
     and (every id: NodeId { @clocks.has(id) == @shape.has(id) })
     and (every id: NodeId { @children.owner_of(id) == @shape.link(id)?.parent })
     and every id: NodeId {
