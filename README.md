@@ -76,10 +76,11 @@ These hold of the `Timeline` calls themselves, for a tree of any depth and any n
 - **Refusals.** A call is refused just when its clock isn't in the timeline, its time has passed by any amount, or it would change the real clock or move a clock beneath itself. Its `Problem` is a true reason, and it changes nothing.
 - **Answers.** `reading`, `parent`, `speed`, `is_paused`, `is_running`, `time_left` and `next_due` agree with all of that. The real clock has speed 1 and is never paused.
 - **Exact numbers.** `Time.of`, `Time.seconds` and `Speed.of` make exactly the number that they're given, and `add`, `sub`, `times` and `compare` are exact at any size. `to_duration` and `in_units` round as asked, and return none just when the answer doesn't fit or the unit isn't positive.
+- **No hang.** Every call ends.
 
 ### Where the proofs stop
 
-- They're about calls that return. That a call ends, and doesn't panic, is only tested.
+- They're about calls that return. The package's own indexes and arithmetic are proved safe, apart from its count of timers, which has room for 2^63. That its few `panic` calls are never reached, and that Stet's libraries don't panic, is only tested.
 - The tree's proofs don't depend on the item type. `Timeline`'s own are made for the item types that the demo and the benchmark use, or for a sample type.
 - They rely on the claims of Stet's own libraries, such as big and idmap. Where long fractions are reduced, it's checked on every call that nothing is left over.
 

@@ -3,6 +3,9 @@
 
 pub module
 
+must only panic explicitly
+must terminate
+
 part terms, proofs/timeline
 
 import ./core/dial { Dial, shows_alike }
@@ -354,7 +357,7 @@ pub fn Timeline.time_left(self, timer: TimerId) -> Time? {
   }
 
   waiting = try @timers.get(timer.serial)
-  due = @tree.due(waiting.clock, waiting.ticket)
+  due = @tree.due(proof_only(timer.serial), waiting.clock, waiting.ticket)
   reading = @tree.reading(waiting.clock, @now)
   spec exact = @tree.shape.reading(waiting.clock, @now.value())
   left = due.sub(reading)
@@ -402,6 +405,7 @@ pub fn Timeline.advance(edit self, elapsed: any AsTime) -> List<Due<Item>> fails
   proof adds_alike(@now.value(), @now.value(), length.value(), until.value())
   var released = List<Due<Item>>()
   loop {
+    decreases @timers.size
     invariant @has_released(old self, released)
 
     // The order holds because time stands at the last release, and no timer due then was set
@@ -452,6 +456,7 @@ fn Timeline.step_toward(edit self, until: Time) -> Due<Item>? {
   claim identical(@tree.shape, old @tree.shape), @next_serial == old @next_serial
   claim not @now.value().is_below((old @now).value())
   claim @has_stepped(old self, until, result)
+  claim if result is not none { @timers.size < old @timers.size }
 
   proof running_skips_nothing(@tree, @now.value(), until.value())
   if @tree.first() is some(first) and first.due.compare(until) <= 0 {
@@ -522,6 +527,7 @@ fn Timeline.release(edit self, serial: Int) -> Due<Item> {
   claim @has_dropped(old self, result.timer), (old self).holds(result.timer, result.item)
   claim (old self).waiting(result.timer) == Waiting { clock: result.clock, due: result.reading }
   claim result.timer.serial == serial and result.real_time == @now
+  claim @timers.size < old @timers.size
 
   Timer { item, clock, ticket } = take_timer(edit @timers, serial)
   reading = @tree.remove_timer(proof_only(serial), clock, ticket)

@@ -66,7 +66,7 @@ internal fn Tree.parent(self, id: NodeId) -> NodeId? {
 }
 
 internal fn Tree.dial(self, id: NodeId) -> read Dial {
-  proved require @is_valid()
+  proved require @is_valid(), @shape.has(id)
 
   claim if @shape.link(id) is some(link) { result == link.dial }
   claim if id == @root { result.speed.is_normal() and not result.is_paused }
@@ -127,14 +127,13 @@ internal fn Tree.first(self) -> read Deadline? {
 }
 
 // Returns when a timer is due on its own clock.
-internal fn Tree.due(self, clock: NodeId, ticket: Ticket) -> read Time {
+internal fn Tree.due(self, serial: ProofOnly<Int>, clock: NodeId, ticket: Ticket) -> read Time {
   proved require @is_valid()
+  proved require @alarms.get(serial) is some(alarm)
+    and alarm.clock == clock
+    and alarm.ticket == ticket
 
-  claim every serial: Int {
-    if @alarms.get(serial) is some(alarm) and alarm.clock == clock and alarm.ticket == ticket {
-      result == alarm.due
-    }
-  }
+  claim @alarms.get(serial)?.due == result
 
   @clocks.at(clock).queue.get(ticket).due
 }
@@ -358,6 +357,8 @@ fn Tree.update_above(edit self, start: NodeId) {
 
   var id = start
   while @children.owner_of(id) is some(parent) {
+    decreases @shape.rank(id)
+
     // Each step leaves the tree whole, and may put only the parent out of date.
     invariant @is_consistent() and @means_the_same_as(old self)
     invariant every other: NodeId {
@@ -424,6 +425,7 @@ fn Tree.path_up(self, start: NodeId) -> List<NodeId> {
 
   var path = List<NodeId>(), id = start
   while @children.owner_of(id) is some(parent) {
+    decreases @shape.rank(id)
     invariant @shape.has(id) and @shape.is_path(path, start, id)
     invariant every top: NodeId {
       @shape.is_within(start, top) == (path.has(top) or @shape.is_within(id, top))
