@@ -80,7 +80,7 @@ These hold of the `Timeline` calls themselves, for a tree of any depth and any n
 
 ### Where the proofs stop
 
-- They're about calls that return. The package's own indexes and arithmetic are proved safe, apart from its count of timers, which has room for 2^63. That its few `panic` calls are never reached, and that Stet's libraries don't panic, is only tested.
+- They're about calls that return. The package's own code is proved not to panic, apart from its count of timers, which has room for 2^63, and the check on long fractions that's described below. That Stet's libraries don't panic is only tested.
 - The tree's proofs don't depend on the item type. `Timeline`'s own are made for the item types that the demo and the benchmark use, or for a sample type.
 - They rely on the claims of Stet's own libraries, such as big and idmap. Where long fractions are reduced, it's checked on every call that nothing is left over.
 

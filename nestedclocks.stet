@@ -523,6 +523,8 @@ fn Timeline.add_timer(edit self, clock: NodeId, take due: Time, take item: Item)
 
 // Takes a waiting timer out of the timeline, whether it's due or canceled.
 fn Timeline.release(edit self, serial: Int) -> Due<Item> {
+  proved require @timers.has(serial)
+
   claim identical(@tree.shape, old @tree.shape)
   claim @has_dropped(old self, result.timer), (old self).holds(result.timer, result.item)
   claim (old self).waiting(result.timer) == Waiting { clock: result.clock, due: result.reading }
@@ -535,7 +537,9 @@ fn Timeline.release(edit self, serial: Int) -> Due<Item> {
 }
 
 fn take_timer<Item: Owned>(edit timers: Map<Int, Timer<Item>>, serial: Int) -> Timer<Item> {
-  timers.swap_remove(serial) else panic("a timer in a queue is waiting")
+  proved require timers.has(serial)
+
+  timers.swap_remove(serial) else never
 }
 
 fn Timeline.find(self, clock: ClockId) -> NodeId {

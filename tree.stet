@@ -258,7 +258,7 @@ internal fn Tree.remove_timer(
 
 // Takes a clock's deadline out of its parent's queue, and returns the parent.
 fn Tree.withdraw(edit self, id: NodeId) -> NodeId {
-  proved require @is_valid()
+  proved require @is_valid(), @shape.link(id) is not none
 
   claim @is_consistent(), @means_the_same_as(old self), @shape.link(id)?.parent == result
   claim @ticket(id) is none
@@ -269,7 +269,7 @@ fn Tree.withdraw(edit self, id: NodeId) -> NodeId {
     }
   }
 
-  parent = @children.owner_of(id) else panic("only the root has no parent")
+  parent = @children.owner_of(id) else never
   if @clocks.at(id).ticket.take() is some(ticket) { _ = @clocks.at(parent).queue.remove(ticket) }
   parent
 }
@@ -313,7 +313,12 @@ fn Tree.prune(edit self, top: NodeId) -> List<Int> {
       }
     }
 
-    invariant every other in doomed { @children.owner_of(other) is none }
+    // No clock is doomed twice, so each is still there when its turn comes.
+    invariant every other in doomed { @children.owner_of(other) is none and @clocks.has(other) }
+    invariant every j in 0..doomed.size {
+      every i in 0..j { doomed[i] != doomed[j] }
+    }
+
     invariant every other: NodeId {
       not @clocks.has(other) or identical(@clocks.get(other), (old @clocks).get(other))
     }
@@ -324,7 +329,7 @@ fn Tree.prune(edit self, top: NodeId) -> List<Int> {
     }
 
     doomed.append(@children.remove_owner(id))
-    node = @clocks.remove(id) else panic("a clock in the tree exists")
+    node = @clocks.remove(id) else never
     spec listed = serials
     for at, entry in node.queue.entries {
       invariant every serial in listed { serials.has(serial) }

@@ -87,7 +87,7 @@ pub fn Queue.remove(edit self, ticket: Ticket) -> Deadline {
 
   at = @positions[ticket]
   exchange(edit @entries, edit @positions, at, @entries.size - 1)
-  entry = @entries.pop() else panic("a ticket refers to an entry")
+  entry = @entries.pop() else never
   @spare.push(ticket)
   if at < @entries.size { settle(edit @entries, edit @positions, at) }
   entry.deadline

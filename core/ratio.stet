@@ -104,7 +104,7 @@ pub fn Ratio.to_int(self, rounding: Round) -> Int? {
   }
 
   wide = @wide()
-  rounded = wide.top.div_rounded(wide.bottom, rounding) else panic("a denominator isn't zero")
+  rounded = wide.top.div_rounded(wide.bottom, rounding) else never
   prove every whole: Int {
     if @value().rounds_to(whole, rounding) { whole == rounded.value() }
   } by {
