@@ -14,9 +14,10 @@ pub fn never_jumps(reading: Time, parent: Time, speed: Speed, is_paused: Bool) -
   after.compare(reading) == 0
 }
 
-// A clock doesn't move while it's paused, or while its parent doesn't.
+// A clock stands still just when it's paused, has no speed, or its parent stands still.
 pub fn stands_still(dial: Dial, start: Time, end: Time) -> Bool {
-  claim if dial.is_paused or start.value().equals(end.value()) { result }
+  claim result
+    == (dial.is_paused or dial.speed.value().top == 0 or start.value().equals(end.value()))
 
   first = dial.reading_at(start)
   last = dial.reading_at(end)
