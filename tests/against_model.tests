@@ -1,6 +1,5 @@
 // Runs the same steps through a Timeline and the model, and compares all that a caller can see.
 
-import big { Integer }
 import nestedclocks { ClockId, Divisor, Due, Numerator, Problem, Speed, Time, TimerId, Timeline }
 import random
 import ./model { Fraction, Model, ModelClock, ModelTimer }
@@ -25,15 +24,15 @@ data Step { action: Action, pick: u8, other: u8, top: Numerator, bottom: Divisor
 // `timers`.
 type Pair { timeline: Timeline<Int>, model: Model, clocks: List<ClockId>, timers: List<TimerId> }
 
-fn scaled(time: Time, factor: Integer) -> Time {
-  var total = Time.of(0s)
-  for byte in factor.magnitude.bytes() { total = total.times(256).add(time.times(byte)) }
-  total.times(factor.sign())
-}
-
+// A time that isn't a Duration prints as a fraction in lowest terms, however long that is.
 fn is_same(time: Time?, seconds: Fraction?) -> Bool {
   exact = seconds else return time is none
-  time is some(found) and scaled(found, exact.bottom) == scaled(Time.of(1s), exact.top)
+  found = time else return false
+  if found.to_duration(:floor) is some(duration) and found == Time.of(duration) {
+    return Fraction(duration.micros(), 1_000_000).written() == exact.written()
+  }
+
+  "{found}" == "{exact.written()}s"
 }
 
 // Returns why the step should be refused, if it should.
@@ -185,5 +184,19 @@ test "a timeline agrees with the model through long, busy runs" {
     other: u8(rng.below(256)),
     top: rng.below(7),
     bottom: 1 + rng.below(3),
+  }))
+}
+
+// Nested speeds with no common factors make times that are hundreds of digits long.
+test "a timeline agrees with the model through a long run of huge numbers" {
+  var rng = random.new(1)
+  common: List<Action> = [:add_clock, :set_speed, :set_timer, :advance, :release_next]
+  actions = Action.all.list() + common + common
+  play(List.filled_by(250, _ => Step {
+    action: actions[rng.below(actions.size)],
+    pick: u8(rng.below(256)),
+    other: u8(rng.below(256)),
+    top: rng.below(1 << 55),
+    bottom: 1 + rng.below(1 << 55),
   }))
 }
