@@ -59,6 +59,23 @@ fn change_a_speed(edit timeline: Timeline<Int>, edit rng: random.Rng, clocks: [C
   timeline.set_speed(clocks[rng.below(clocks.size)], Speed.of(50 + rng.below(101), 100))
 }
 
+// A timer in the world starts slow motion, and one on the real clock ends it. Two speeds are enough
+// to make the times grow.
+fn bullet_time(releases: Int) {
+  var timeline = Timeline<Int>.new()
+  world = timeline.add_clock(timeline.real_clock)
+  _ = timeline.set_timer(world, 1s, 0)
+  _ = timeline.set_timer(timeline.real_clock, 1700ms, 1)
+  for _ in 0..releases {
+    due = timeline.release_next(timeline.now.add(1h)) else panic("a timer was lost")
+    (speed, delay) = if due.clock == world { (Speed.of(3, 10), 1s) } else { (Speed.of(1), 1700ms) }
+    timeline.set_speed(world, speed)
+    _ = timeline.set_timer(due.clock, delay, due.item)
+  }
+
+  drain(edit timeline, 2)
+}
+
 fn deep_chain() {
   var timeline = Timeline<Int>.new()
   top = timeline.add_clock(timeline.real_clock)
@@ -87,4 +104,7 @@ fn main() {
     () => changing_speeds(60 * 3600, at_timers: false),
   )
   timed("a minute with a new speed at each timer", () => changing_speeds(60 * 60, at_timers: true))
+  for releases in [10_000, 40_000] {
+    timed("{releases} timers that switch between two speeds", () => bullet_time(releases))
+  }
 }
