@@ -73,11 +73,6 @@ pub proof fn rounds_alike(a: Fraction, alike: Fraction, rounding: Round) {
   }
 }
 
-// Each way of rounding has just one answer.
-pub proof fn rounds_one_way(a: Fraction, whole: Int, other: Int, rounding: Round) {
-  claim if a.rounds_to(whole, rounding) and a.rounds_to(other, rounding) { whole == other }
-}
-
 // How far a line moves doesn't depend on where it starts.
 pub proof fn offset_cancels(offset: Fraction, rate: Fraction, a: Fraction, b: Fraction) {
   claim offset.plus(rate.times(b)).minus(offset.plus(rate.times(a))).equals(rate.times(b.minus(a)))

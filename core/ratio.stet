@@ -4,7 +4,7 @@
 // still fit in two Ints, and those are worked on without allocating.
 
 import big { Integer }
-import ./fraction { Fraction, rounds_one_way }
+import ./fraction { Fraction }
 
 // A fraction in lowest terms. It's `large` only if it doesn't fit `small`, so each number has one
 // form and `==` compares values.
@@ -107,8 +107,6 @@ pub fn Ratio.to_int(self, rounding: Round) -> Int? {
   rounded = wide.top.div_rounded(wide.bottom, rounding) else never
   prove every whole: Int {
     if @value().rounds_to(whole, rounding) { whole == rounded.value() }
-  } by {
-    rounds_one_way(@value(), whole, rounded.value(), rounding)
   }
 
   rounded.to_int()
