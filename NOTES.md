@@ -1,12 +1,9 @@
 # Notes
 
 ## Open questions
-SPEC.md is silent on these. Each has the answer that the package gives today.
-- **May a clock run backward?** No. A speed is zero or more, and zero holds a clock as a pause does.
-- **Is a timer released if its clock is paused at the very instant that it's due?** Not if it hadn't come out yet. It waits, and is due the moment the clock runs again.
-- **What happens to a timer that's set for a reading its clock has passed?** It's refused, since it could no longer come out in order.
-- **Should times stay exact even where that makes the calls ever slower?** They do. Changing speeds at the instants that timers are due can add digits without limit (README.md, Cost). The alternative is to round the instant of a change, which gives up rule 3.
-- **Should an id from another timeline be refused?** It isn't always. It may pause that timeline's own clock, or cancel its timer. So may an id that was made after a copy was saved, once you roll back to the copy. The alternative is a random tag in each id, for which the caller would have to supply a seed or grant randomness.
+SPEC.md and the tickets are silent on these. Each has the answer that the package gives today.
+- **May a save claim more ids than any run could have given out?** No. One whose next clock or timer id is above 2^62 is refused as damaged, since the count could otherwise overflow later. That many takes over a century at one a nanosecond. So a save that's edited to the very limit restores and runs, but once it passes the limit its own saves are refused. The alternative is ids of any length, which every program would pay for.
+- **Should restoring limit what a save may cost?** It doesn't, since times stay exact even where that's slow. A save that's written to have very long times can take time and memory out of proportion to its size (README.md, Cost). The alternative is a limit on digits, which would refuse some true saves.
 
 ## Rules that always hold
 1. Timers come out in the order of their exact real due times, whichever clocks they're on.
@@ -15,13 +12,22 @@ SPEC.md is silent on these. Each has the answer that the package gives today.
 4. Pausing a clock stops everything beneath it.
 5. Changing a clock's speed or parent, or pausing or resuming it, never makes a reading jump.
 6. The clocks always form one tree, and a call that's refused changes nothing.
+7. A restored timeline answers every later sequence of calls just as the original would have, ids included.
+8. Whatever text I restore, I get either a refusal or a timeline that keeps all of these rules.
 
 ## Other rules
+- Clocks don't run backward. A speed is zero or more, and zero holds a clock as a pause does.
+- A timer whose clock is paused at the instant that it's due waits, unless it had already come out. It's due the moment the clock runs again.
+- A timer that's set for a reading its clock has passed is refused.
 - Pauses aren't counted: one `resume` undoes any number of them. Each clock has its own, so resuming a parent doesn't resume a child that was paused itself.
 - A paused clock can be moved, given a new speed and given timers. It stays paused.
 - A timer that's due exactly at the end of an advance is released by that advance. One with no delay is released by the next, even if no time passes.
 - A refused `set_timer` or `set_timer_at` doesn't hand its item back, so an item that can't be copied is gone.
 - Real time can't go back: a negative advance is refused.
 - `remove_clock` returns the items in the order their timers were set.
-- The id of a removed clock, or of a timer that's no longer waiting, never refers to another in that timeline.
+- The id of a removed clock, or of a timer that's no longer waiting, never refers to another in that timeline, or in one that's restored from a later save of it.
 - A negative speed, or a denominator below 1, is the caller's mistake, and `Speed.of` or `Time.seconds` panics.
+- Saving changes nothing, and works at any moment. A save's size follows what the timeline holds now.
+- Clock ids, timer ids, times and speeds are read back exactly from their text. Text that isn't one is refused, and so is a speed whose terms don't fit in an Int, since `Speed.of` can't make it.
+- A save is refused for an unknown version first, then for damage, and then for the first item that can't be read. No item is read from a damaged save.
+- A save in which real time or a clock's reading is negative is damaged, since clocks start at zero and don't run backward.
