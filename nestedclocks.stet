@@ -16,9 +16,13 @@ import ./core/shape {
   moves_at_its_rate, pruning_keeps_readings, reads_in_order, relinking_keeps_readings,
   runs_only_if_all_above_do,
 }
+import ./ids
+import ./roster { Roster }
 import ./tree { NodeId, Tree, change_skips_nothing, running_skips_nothing }
 import ./core/units
 
+pub type ClockId = ids.ClockId
+pub type TimerId = ids.TimerId
 pub type Time = units.Time
 pub trait AsTime = units.AsTime
 pub type Speed = units.Speed
@@ -27,16 +31,6 @@ pub type Divisor = ratio.Divisor
 
 // The exact value of a Time or a Speed, which only claims can use.
 pub type Fraction = fraction.Fraction
-
-// Refers to a clock. Use it only with the timeline that it came from, or a later copy of that.
-pub type ClockId { id: NodeId }
-
-pub ClockId is Equal
-
-// Refers to a timer. Use it only with the timeline that it came from, or a later copy of that.
-pub type TimerId { serial: Int }
-
-pub TimerId is Equal
 
 // A timer that has been released.
 pub data Due<Item> {
@@ -73,12 +67,23 @@ pub type Timeline<Item: Owned> {
   // The clock at the top of the tree, which always reads `now`.
   pub readonly real_clock: ClockId,
   tree: Tree,
+  roster: Roster,
+  // The serial number of the next clock. A number is never used twice.
+  next_clock: Int = 1,
   // The timers that are waiting, by serial number. A number is never used twice.
   timers: Map<Int, Timer<Item>> = Map(),
   next_serial: Int = 0,
 }
   // The clocks form one tree, with the real clock at its top.
-  claim @tree.is_valid() and @real_clock.id == @tree.root
+  claim @tree.is_valid() and @roster.node(@real_clock) == @tree.root
+  // The roster has just the clocks that are in the tree.
+  claim every node: NodeId {
+    if @roster.clock(node) is some(clock) {
+      @tree.shape.has(node) and clock.serial < @next_clock
+    } else {
+      not @tree.shape.has(node)
+    }
+  }
   // The tree has just the timers that are waiting.
   claim every serial: Int {
     match (@timers.get(serial), @tree.alarms.get(serial)) {
@@ -98,8 +103,12 @@ pub type Timeline<Item: Owned> {
   }
   // No change makes any clock's reading jump.
   claim every pub method except [advance, release_next] { @reads_as(old self) }
-  // A timer's id is never given out again.
-  claim every pub method { @next_serial >= old @next_serial }
+  // An id is never given out again.
+  claim every pub method {
+    @next_serial >= old @next_serial and @next_clock >= old @next_clock
+  }
+  // Only these calls add or remove a clock's id.
+  claim every pub method except [add_clock, remove_clock] { identical(@roster, old @roster) }
   // Only these calls add or remove a timer.
   claim every pub method except [
     set_timer,
@@ -120,7 +129,10 @@ pub fn Timeline.new() -> Timeline<Item> {
   claim every timer: TimerId { result.waiting(timer) is none }
 
   tree = Tree()
-  Timeline { now: Time.of(0s), real_clock: ClockId { id: tree.root }, tree }
+  real_clock = ClockId { serial: 0 }
+  var roster = Roster()
+  roster.add(real_clock, tree.root)
+  Timeline { now: Time.of(0s), real_clock, tree, roster }
 }
 
 // Adds a running clock that reads zero now.
@@ -132,15 +144,19 @@ pub fn Timeline.add_clock(edit self, parent: ClockId, speed: Speed = Speed.of(1)
       and @is_changed(old self, result, Setting { parent, speed, is_paused: false })
   }
 
-  claim if succeeds { @reads(result).top == 0 }
+  claim if succeeds { @reads(result).top == 0 and result.serial == old @next_clock }
 
-  dial = @dial_under(@find(parent), Time.of(0s), speed, is_paused: false)
+  above = @find(parent)
+  dial = @dial_under(above, Time.of(0s), speed, is_paused: false)
   spec kept = dial
-  id = @tree.add(parent.id, dial)
+  clock = ClockId { serial: @next_clock }
+  @next_clock += 1
+  id = @tree.add(above, dial)
+  @roster.add(clock, id)
   proof relinking_keeps_readings(@tree.shape, old @tree.shape, id, @now.value())
   proof change_skips_nothing(@tree, old @tree, @now.value())
   proof shows_alike(kept, (old self).reads(parent), @reads(parent), Fraction { top: 0, bottom: 1 })
-  ClockId { id }
+  clock
 }
 
 pub fn Timeline.reading(self, clock: ClockId) -> Time fails Problem {
@@ -155,7 +171,7 @@ pub fn Timeline.parent(self, clock: ClockId) -> ClockId? fails Problem {
   claim if @has(clock) { succeeds } else { fails :no_such_clock }
   claim if succeeds { result == @setting(clock)?.parent }
 
-  ClockId { id: try @tree.parent(@find(clock)) }
+  @id_of(try @tree.parent(@find(clock)))
 }
 
 // Returns the clock's own speed, which it keeps while it's paused.
@@ -180,7 +196,7 @@ pub fn Timeline.is_paused(self, clock: ClockId) -> Bool fails Problem {
 // speed 0.
 pub fn Timeline.is_running(self, clock: ClockId) -> Bool fails Problem {
   claim if @has(clock) { succeeds } else { fails :no_such_clock }
-  claim if succeeds { result == @tree.shape.is_running(clock.id) }
+  claim if succeeds { result == @runs(clock) }
 
   @tree.is_running(@find(clock))
 }
@@ -236,11 +252,12 @@ pub fn Timeline.set_parent(edit self, clock: ClockId, parent: ClockId) fails Pro
   }
 
   if clock == @real_clock { fail Problem.real_clock_is_fixed }
-  if @tree.is_within(@find(parent), clock.id) { fail Problem.beneath_itself }
+  (id, above) = (@find(clock), @find(parent))
+  if @tree.is_within(above, id) { fail Problem.beneath_itself }
   reading = @reading(clock)
-  dial = @dial_under(parent.id, reading, @speed(clock), @is_paused(clock))
-  @tree.move(clock.id, parent.id, dial)
-  proof relinking_keeps_readings(@tree.shape, old @tree.shape, clock.id, @now.value())
+  dial = @dial_under(above, reading, @speed(clock), @is_paused(clock))
+  @tree.move(id, above, dial)
+  proof relinking_keeps_readings(@tree.shape, old @tree.shape, id, @now.value())
   proof change_skips_nothing(@tree, old @tree, @now.value())
 }
 
@@ -249,7 +266,7 @@ pub fn Timeline.set_parent(edit self, clock: ClockId, parent: ClockId) fails Pro
 pub fn Timeline.remove_clock(edit self, clock: ClockId) -> List<Item> fails Problem {
   claim succeeds == ((old self).setting(clock) is not none)
   claim if fails problem { (old self).bars_changing(clock, problem) }
-  claim if succeeds { @tree.shape.is_pruned(old @tree.shape, clock.id) }
+  claim if succeeds { @is_pruned(old self, clock) }
   claim if succeeds {
     every timer: TimerId {
       if (old self).waiting(timer) is some(was) and (old self).is_within(was.clock, clock) {
@@ -265,8 +282,10 @@ pub fn Timeline.remove_clock(edit self, clock: ClockId) -> List<Item> fails Prob
   }
 
   if clock == @real_clock { fail Problem.real_clock_is_fixed }
-  serials = @tree.remove(@find(clock))
-  proof pruning_keeps_readings(@tree.shape, old @tree.shape, clock.id, @now.value())
+  top = @find(clock)
+  (nodes, serials) = @tree.remove(top)
+  @roster.remove(nodes)
+  proof pruning_keeps_readings(@tree.shape, old @tree.shape, top, @now.value())
   proof change_skips_nothing(@tree, old @tree, @now.value())
   var items = List<Item>()
   for at, serial in serials {
@@ -305,10 +324,11 @@ pub fn Timeline.set_timer(edit self, clock: ClockId, delay: any AsTime, take ite
 
   length = delay.as_time()
   if length.compare(0s) < 0 { fail Problem.in_the_past }
-  reading = @reading(clock)
+  id = @find(clock)
+  reading = @tree.reading(id, @now)
   due = reading.add(length)
   proof adds_alike(reading.value(), @reads(clock), length.value(), due.value())
-  @add_timer(clock.id, due, item)
+  @add_timer(id, due, item)
 }
 
 // Sets a timer for when this clock reads `reading`.
@@ -329,9 +349,10 @@ pub fn Timeline.set_timer_at(
     @waiting(result) == Waiting { clock, due: reading.as_time() }
   }
 
-  (present, due) = (@reading(clock), reading.as_time())
+  id = @find(clock)
+  (present, due) = (@tree.reading(id, @now), reading.as_time())
   if present.compare(due) > 0 { fail Problem.in_the_past }
-  @add_timer(clock.id, due, item)
+  @add_timer(id, due, item)
 }
 
 // Cancels a timer and returns its item, or returns none if it's no longer waiting.
@@ -418,7 +439,7 @@ pub fn Timeline.advance(edit self, elapsed: any AsTime) -> List<Due<Item>> fails
     spec before = self
     next = @step_toward(until)
     due = take next else break
-    proof reads_in_order(@tree.shape, due.clock.id, before.now.value(), @now.value())
+    proof reads_in_order(@tree.shape, @node(due.clock), before.now.value(), @now.value())
     proof compares_alike(@reads(due.clock), due.reading.value(), before.reads(due.clock))
     prove (old self).was_due(due)
     released.push(due)
@@ -461,7 +482,7 @@ fn Timeline.step_toward(edit self, until: Time) -> Due<Item>? {
   proof running_skips_nothing(@tree, @now.value(), until.value())
   if @tree.first() is some(first) and first.due.compare(until) <= 0 {
     proof if @tree.alarms.get(first.serial) is some(alarm) {
-      held_clocks_stop(self, ClockId { id: alarm.clock })
+      held_clocks_stop(self, @clock_at(alarm.clock))
     }
 
     @now = first.due
@@ -482,14 +503,16 @@ fn Timeline.set_pace(edit self, clock: ClockId, speed: Speed, is_paused: Bool) f
   claim @reads_as(old self)
   claim @has_timers_of(old self)
 
-  parent = @parent(clock) else fail Problem.real_clock_is_fixed
-  parent_reading = @reading(parent)
-  reading = @tree.dial(clock.id).reading_at(parent_reading)
+  id = @find(clock)
+  parent = @tree.parent(id) else fail Problem.real_clock_is_fixed
+  parent_reading = @tree.reading(parent, @now)
+  reading = @tree.dial(id).reading_at(parent_reading)
   dial = Dial(reading, parent_reading, speed, is_paused)
-  proof shows_alike(@tree.dial(clock.id), parent_reading.value(), @reads(parent), reading.value())
-  proof shows_alike(dial, parent_reading.value(), @reads(parent), reading.value())
-  @tree.set_dial(clock.id, dial)
-  proof relinking_keeps_readings(@tree.shape, old @tree.shape, clock.id, @now.value())
+  spec exact = @tree.shape.reading(parent, @now.value())
+  proof shows_alike(@tree.dial(id), parent_reading.value(), exact, reading.value())
+  proof shows_alike(dial, parent_reading.value(), exact, reading.value())
+  @tree.set_dial(id, dial)
+  proof relinking_keeps_readings(@tree.shape, old @tree.shape, id, @now.value())
   proof change_skips_nothing(@tree, old @tree, @now.value())
 }
 
@@ -512,7 +535,7 @@ fn Timeline.add_timer(edit self, clock: NodeId, take due: Time, take item: Item)
 
   claim identical(@tree.shape, old @tree.shape)
   claim @has_added(old self, result, item),
-    @waiting(result) == Waiting { clock: ClockId { id: clock }, due }
+    @waiting(result) == Waiting { clock: @clock_at(clock), due }
 
   serial = @next_serial
   @next_serial += 1
@@ -533,7 +556,7 @@ fn Timeline.release(edit self, serial: Int) -> Due<Item> {
 
   Timer { item, clock, ticket } = take_timer(edit @timers, serial)
   reading = @tree.remove_timer(proof_only(serial), clock, ticket)
-  Due { item, timer: TimerId { serial }, clock: ClockId { id: clock }, reading, real_time: @now }
+  Due { item, timer: TimerId { serial }, clock: @id_of(clock), reading, real_time: @now }
 }
 
 fn take_timer<Item: Owned>(edit timers: Map<Int, Timer<Item>>, serial: Int) -> Timer<Item> {
@@ -543,6 +566,11 @@ fn take_timer<Item: Owned>(edit timers: Map<Int, Timer<Item>>, serial: Int) -> T
 }
 
 fn Timeline.find(self, clock: ClockId) -> NodeId {
-  if not @tree.has(clock.id) { fail Problem.no_such_clock }
-  clock.id
+  @roster.node(clock) else fail Problem.no_such_clock
+}
+
+fn Timeline.id_of(self, node: NodeId) -> ClockId {
+  proved require @tree.shape.has(node)
+
+  @roster.clock(node) else never
 }

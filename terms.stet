@@ -3,15 +3,24 @@
 
 part of nestedclocks
 
-spec fn Timeline.has(self, clock: ClockId) -> Bool { @tree.shape.has(clock.id) }
+spec fn Timeline.has(self, clock: ClockId) -> Bool { @roster.node(clock) is not none }
+
+// A clock's node in the tree, and a node's clock. These only mean something if it's in the
+// timeline.
+spec fn Timeline.node(self, clock: ClockId) -> NodeId { @roster.node(clock) else @tree.root }
+
+spec fn Timeline.clock_at(self, node: NodeId) -> ClockId { @roster.clock(node) else @real_clock }
 
 spec fn Timeline.is_within(self, clock: ClockId, top: ClockId) -> Bool {
-  @tree.shape.is_within(clock.id, top.id)
+  @has(clock) and @has(top) and @tree.shape.is_within(@node(clock), @node(top))
 }
+
+// Whether a clock moves with real time.
+spec fn Timeline.runs(self, clock: ClockId) -> Bool { @tree.shape.is_running(@node(clock)) }
 
 // What a clock reads now.
 spec fn Timeline.reads(self, clock: ClockId) -> Fraction {
-  @tree.shape.reading(clock.id, @now.value())
+  @tree.shape.reading(@node(clock), @now.value())
 }
 
 // What a caller can choose about a clock.
@@ -19,12 +28,8 @@ spec data Setting { parent: ClockId, speed: Speed, is_paused: Bool }
 
 // Returns none for the real clock, and for one that isn't in the timeline.
 spec fn Timeline.setting(self, clock: ClockId) -> Setting? {
-  link = try @tree.shape.link(clock.id)
-  Setting {
-    parent: ClockId { id: link.parent },
-    speed: link.dial.speed,
-    is_paused: link.dial.is_paused,
-  }
+  link = try @tree.shape.link(@node(clock))
+  Setting { parent: @clock_at(link.parent), speed: link.dial.speed, is_paused: link.dial.is_paused }
 }
 
 // Whether `problem` is a true reason why this clock can't be changed or removed.
@@ -41,8 +46,20 @@ spec fn Timeline.is_changed(
   setting: Setting,
 ) -> Bool {
   @setting(clock) == setting
-    and @tree.shape.link(clock.id) is some(link)
-    and @tree.shape.is_relinked(before.tree.shape, clock.id, link)
+    and @tree.shape.link(@node(clock)) is some(link)
+    and @tree.shape.is_relinked(before.tree.shape, @node(clock), link)
+    and (not before.has(clock) or @node(clock) == before.node(clock))
+    and every other: ClockId {
+      other == clock or @roster.node(other) == before.roster.node(other)
+    }
+}
+
+// Whether the clocks are those of `before`, without `top` and all that was beneath it.
+spec fn Timeline.is_pruned(self, before: Timeline<Item>, top: ClockId) -> Bool {
+  @tree.shape.is_pruned(before.tree.shape, before.node(top)) and every clock: ClockId {
+    @roster.node(clock)
+      == if before.is_within(clock, top) { none } else { before.roster.node(clock) }
+  }
 }
 
 // A timer's clock, and the reading that it's set for.
@@ -51,7 +68,7 @@ spec data Waiting { clock: ClockId, due: Time }
 // Returns none if the timer isn't waiting.
 spec fn Timeline.waiting(self, timer: TimerId) -> Waiting? {
   alarm = try @tree.alarms.get(timer.serial)
-  Waiting { clock: ClockId { id: alarm.clock }, due: alarm.due }
+  Waiting { clock: @clock_at(alarm.clock), due: alarm.due }
 }
 
 spec fn Timeline.holds(self, timer: TimerId, item: Item) -> Bool {
@@ -84,7 +101,7 @@ spec fn Timeline.has_dropped(self, before: Timeline<Item>, timer: TimerId) -> Bo
 spec fn Timeline.lists_items_within(self, clock: ClockId, serials: [Int], items: [Item]) -> Bool {
   items.size == serials.size
     and (every serial: Int {
-      serials.has(serial) == @tree.has_timer_within(serial, clock.id)
+      serials.has(serial) == @tree.has_timer_within(serial, @node(clock))
     })
     and (every at in 1..serials.size { serials[at - 1] < serials[at] })
     and every at, serial in serials { @holds(TimerId { serial }, items[at]) }
@@ -121,7 +138,7 @@ spec fn Timeline.was_due(self, due: Due<Item>) -> Bool {
 // Whether every timer that's due now was set after this one.
 spec fn Timeline.has_none_before(self, timer: TimerId) -> Bool {
   every other: TimerId {
-    if @waiting(other) is some(set) and @tree.shape.is_running(set.clock.id) {
+    if @waiting(other) is some(set) and @runs(set.clock) {
       @reads(set.clock).is_below(set.due.value()) or timer.serial < other.serial
     }
   }

@@ -49,14 +49,6 @@ internal fn Tree.new() -> Tree {
   Tree { root, clocks, children: Groups.new(), shape: proof_only(Shape.new(root)) }
 }
 
-internal fn Tree.has(self, id: NodeId) -> Bool {
-  proved require @is_valid()
-
-  claim result == @shape.has(id)
-
-  @clocks.has(id)
-}
-
 internal fn Tree.parent(self, id: NodeId) -> NodeId? {
   proved require @is_valid()
 
@@ -191,30 +183,32 @@ internal fn Tree.move(edit self, id: NodeId, parent: NodeId, take dial: Dial) {
   @update_above(id)
 }
 
-// Removes a clock and all that's beneath it. Returns the timers that were there, in order.
-internal fn Tree.remove(edit self, top: NodeId) -> List<Int> {
+// Removes a clock and all that's beneath it. Returns those clocks, and their timers in order.
+internal fn Tree.remove(edit self, top: NodeId) -> (List<NodeId>, List<Int>) {
   proved require @is_valid(), @shape.link(top) is not none
 
   claim @is_valid(), @shape.is_pruned(old @shape, top)
+  claim every id: NodeId { result.0.has(id) == (old @shape).is_within(id, top) }
   claim every serial: Int {
-    result.has(serial) == (old self).has_timer_within(serial, top)
+    result.1.has(serial) == (old self).has_timer_within(serial, top)
   }
 
   claim every serial: Int {
-    @alarms.get(serial) == if result.has(serial) { none } else { (old @alarms).get(serial) }
+    @alarms.get(serial) == if result.1.has(serial) { none } else { (old @alarms).get(serial) }
   }
 
-  claim every at in 1..result.size { result[at - 1] < result[at] }
+  claim every at in 1..result.1.size { result.1[at - 1] < result.1[at] }
 
   proof queues_stay_within(self, top)
   parent = @withdraw(top)
-  var serials = @prune(top)
+  (removed, queued) = @prune(top)
   @update_above(parent)
 
   // The first timer beneath a clock is in its parent's queue too.
+  var serials = queued
   serials.sort()
   serials.dedup()
-  serials
+  (removed, serials)
 }
 
 internal fn Tree.add_timer(edit self, clock: NodeId, take deadline: Deadline) -> Ticket {
@@ -274,8 +268,8 @@ fn Tree.withdraw(edit self, id: NodeId) -> NodeId {
   parent
 }
 
-// Drops a clock and all that's beneath it, and returns the serial numbers in their queues.
-fn Tree.prune(edit self, top: NodeId) -> List<Int> {
+// Drops a clock and all that's beneath it. Returns them, and the serial numbers in their queues.
+fn Tree.prune(edit self, top: NodeId) -> (List<NodeId>, List<Int>) {
   proved require @is_consistent(), @shape.link(top) is not none
   proved require @ticket(top) is none, @queues_are_within(top)
 
@@ -284,16 +278,17 @@ fn Tree.prune(edit self, top: NodeId) -> List<Int> {
     if (old self).is_up_to_date(id) { @is_up_to_date(id) }
   }
 
+  claim every id: NodeId { result.0.has(id) == (old @shape).is_within(id, top) }
   claim every serial: Int {
-    result.has(serial) == (old self).has_timer_within(serial, top)
+    result.1.has(serial) == (old self).has_timer_within(serial, top)
   }
 
   claim every serial: Int {
-    @alarms.get(serial) == if result.has(serial) { none } else { (old @alarms).get(serial) }
+    @alarms.get(serial) == if result.1.has(serial) { none } else { (old @alarms).get(serial) }
   }
 
   _ = @children.remove_member(top)
-  var doomed: List<NodeId> = [top], serials = List<Int>()
+  var doomed: List<NodeId> = [top], removed = List<NodeId>(), serials = List<Int>()
   while doomed.pop() is some(id) {
     // A clock beneath `top` is gone, is doomed or still hangs from its parent. No other is touched.
     invariant every other in doomed { @shape.is_within(other, top) }
@@ -323,6 +318,10 @@ fn Tree.prune(edit self, top: NodeId) -> List<Int> {
       not @clocks.has(other) or identical(@clocks.get(other), (old @clocks).get(other))
     }
 
+    invariant every other: NodeId {
+      removed.has(other) == (@shape.is_within(other, top) and not @clocks.has(other))
+    }
+
     invariant every serial in serials { (old self).has_timer_within(serial, top) }
     invariant every serial: Int {
       if @alarms.get(serial) is some(alarm) and not @clocks.has(alarm.clock) { serials.has(serial) }
@@ -330,6 +329,7 @@ fn Tree.prune(edit self, top: NodeId) -> List<Int> {
 
     doomed.append(@children.remove_owner(id))
     node = @clocks.remove(id) else never
+    removed.push(id)
     spec listed = serials
     for at, entry in node.queue.entries {
       invariant every serial in listed { serials.has(serial) }
@@ -348,7 +348,7 @@ fn Tree.prune(edit self, top: NodeId) -> List<Int> {
 
   @alarms = proof_only(@alarms.filter((_, alarm) => not @shape.is_within(alarm.clock, top)))
   @shape = proof_only(@shape.without(top))
-  serials
+  (removed, serials)
 }
 
 // Brings the queues above a clock up to date, after a change to its dial or its queue.

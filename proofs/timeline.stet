@@ -3,19 +3,19 @@
 part of nestedclocks
 
 proof fn held_clocks_stop<Item: Owned>(timeline: Timeline<Item>, clock: ClockId) {
-  claim if timeline.is_held(clock) { not timeline.tree.shape.is_running(clock.id) }
+  claim if timeline.is_held(clock) { not timeline.runs(clock) }
 
   prove every top: ClockId {
     if timeline.is_within(clock, top) and timeline.setting(top)?.is_paused == true {
-      not timeline.tree.shape.is_running(clock.id)
+      not timeline.runs(clock)
     }
   } by {
-    runs_only_if_all_above_do(timeline.tree.shape, clock.id, top.id)
+    runs_only_if_all_above_do(timeline.tree.shape, timeline.node(clock), timeline.node(top))
   }
 }
 
 proof fn clocks_follow<Item: Owned>(after: Timeline<Item>, before: Timeline<Item>) {
-  require identical(after.tree.shape, before.tree.shape)
+  require identical(after.tree.shape, before.tree.shape), identical(after.roster, before.roster)
 
   claim after.keeps_pace_since(before), after.keeps_pauses_since(before)
 
@@ -25,7 +25,7 @@ proof fn clocks_follow<Item: Owned>(after: Timeline<Item>, before: Timeline<Item
     if after.is_held(clock) { after.reads(clock).equals(before.reads(clock)) }
   } by {
     held_clocks_stop(after, clock)
-    reads_in_order(shape, clock.id, end, start)
+    reads_in_order(shape, after.node(clock), end, start)
   }
 
   prove every clock: ClockId {
@@ -36,6 +36,6 @@ proof fn clocks_follow<Item: Owned>(after: Timeline<Item>, before: Timeline<Item
         .equals(setting.speed.value().times(parent_moved))
     }
   } by {
-    moves_at_its_rate(shape, clock.id, start, end)
+    moves_at_its_rate(shape, after.node(clock), start, end)
   }
 }

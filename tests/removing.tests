@@ -56,3 +56,11 @@ test "no clock's id is given out twice, however often its place is reused" {
     _ = timeline.remove_clock(clock)
   }
 }
+
+test "a new clock's id doesn't depend on which clocks were removed" {
+  var timeline = Timeline<Text>.new()
+  clocks = List.filled_by(3, _ => timeline.add_clock(timeline.real_clock))
+  var thinned = copy timeline
+  _ = thinned.remove_clock(clocks[each(0..3)])
+  expect thinned.add_clock(thinned.real_clock) == timeline.add_clock(timeline.real_clock)
+}

@@ -1,0 +1,51 @@
+// The ids that callers know the clocks by, and which node of the tree each one is.
+//
+// The tree's own ids are quicker to follow, but they depend on which slots earlier clocks left
+// free. If callers held those, a save would have to record clocks that are long gone.
+
+import ./ids { ClockId }
+import ./tree { NodeId }
+
+pub type Roster { nodes: Map<ClockId, NodeId> = Map(), clocks: Map<NodeId, ClockId> = Map() }
+  // Each map undoes the other.
+  claim every clock: ClockId {
+    if @nodes.get(clock) is some(node) { @clocks.get(node) == clock }
+  }
+  claim every node: NodeId {
+    if @clocks.get(node) is some(clock) { @nodes.get(clock) == node }
+  }
+
+internal fn Roster.new() -> Roster { Roster {} }
+
+internal fn Roster.node(self, clock: ClockId) -> NodeId? { @nodes.get(clock) }
+
+internal fn Roster.clock(self, node: NodeId) -> ClockId? { @clocks.get(node) }
+
+internal fn Roster.add(edit self, clock: ClockId, node: NodeId) {
+  proved require @node(clock) is none, @clock(node) is none
+
+  claim every other: ClockId {
+    @node(other) == if other == clock { some(node) } else { (old self).node(other) }
+  }
+
+  claim every other: NodeId {
+    @clock(other) == if other == node { some(clock) } else { (old self).clock(other) }
+  }
+
+  @nodes[clock] = node
+  @clocks[node] = clock
+}
+
+internal fn Roster.remove(edit self, nodes: [NodeId]) {
+  claim every node: NodeId {
+    @clock(node) == if nodes.has(node) { none } else { (old self).clock(node) }
+  }
+
+  for at, node in nodes {
+    invariant every other: NodeId {
+      @clock(other) == if nodes[..at].has(other) { none } else { (old self).clock(other) }
+    }
+
+    if @clocks.swap_remove(node) is some(clock) { @nodes.swap_remove(clock) }
+  }
+}
