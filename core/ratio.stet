@@ -3,7 +3,8 @@
 // Nested speeds multiply their denominators together, so no fixed width is enough. Most numbers
 // still fit in two Ints, and those are worked on without allocating.
 
-import big { Integer }
+import big { Integer, Nat }
+import system
 import ./fraction { Fraction }
 
 // A fraction in lowest terms. It's `large` only if it doesn't fit `small`, so each number has one
@@ -123,6 +124,36 @@ Ratio is Shown {
     wide = @wide()
     if wide.bottom.to_int() == 1 { "{wide.top}" } else { "{wide.top}/{wide.bottom}" }
   }
+}
+
+// Reads a number such as "3", "-1/4" or "1.25", of any length.
+pub fn Ratio.read(text: Str) -> Ratio? {
+  if text.strip_prefix("-") is some(rest) { return (try read_unsigned(rest)).negated() }
+  read_unsigned(text)
+}
+
+// Whether `Ratio.of` could have made it.
+pub fn Ratio.is_small(self) -> Bool { @form is :small(_, _) }
+
+fn read_unsigned(text: Str) -> Ratio? {
+  if text.cut('/') is (top, some(bottom)) {
+    return quotient(try read_digits(top), try read_digits(bottom))
+  }
+
+  if text.cut('.') is (whole, some(places)) {
+    scale = Nat.from_u64(10).pow(places.size)
+    return quotient((try read_digits(whole)).mul(scale).add(try read_digits(places)), scale)
+  }
+
+  quotient(try read_digits(text), Nat.from_u64(1))
+}
+
+fn read_digits(text: Str) -> Nat? { Nat.parse_decimal(text, system.no_limit) }
+
+fn quotient(take top: Nat, take bottom: Nat) -> Ratio? {
+  if bottom.is_zero() { return none }
+  least = cancel(top.to_integer(), bottom.to_integer())
+  packed(Wide { top: least.left, bottom: least.right })
 }
 
 fn Ratio.negated(self) -> Ratio {

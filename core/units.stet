@@ -30,6 +30,7 @@ pub Duration is AsTime {
 }
 
 const second = Ratio.whole(1s.micros())
+const millisecond = Ratio.whole(1ms.micros())
 
 pub fn Time.of(duration: Duration) -> Time {
   claim result.value().equals(Fraction { top: duration.micros(), bottom: 1 })
@@ -113,6 +114,18 @@ pub Time is Shown {
   }
 }
 
+pub Time is FromText {
+  // Reads a time back exactly from the text that it's shown as. Returns none for text that isn't
+  // one.
+  fn read(text: Str) -> Time? {
+    if text.strip_suffix("ms") is some(count) {
+      return Time { micros: (try Ratio.read(count)).mul(millisecond) }
+    }
+
+    Time { micros: (try Ratio.read(try text.strip_suffix("s"))).mul(second) }
+  }
+}
+
 // The number of microseconds, for claims.
 pub spec fn Time.value(self) -> Fraction { @micros.value() }
 
@@ -132,6 +145,16 @@ pub fn Speed.of(numerator: Numerator, denominator: Divisor = 1) -> Speed {
 
 pub Speed is Shown {
   fn text(self) -> Text { "{@ratio}" }
+}
+
+pub Speed is FromText {
+  // Reads a speed back from the text that it's shown as. Returns none for text that isn't one, or
+  // for a number that `Speed.of` can't make.
+  fn read(text: Str) -> Speed? {
+    ratio = try Ratio.read(text)
+    if ratio.sign() < 0 or not ratio.is_small() { return none }
+    Speed { ratio }
+  }
 }
 
 // The ratio, for claims.

@@ -158,3 +158,18 @@ test "so does a time that's tiny, or that a float can barely tell from another" 
 test "any speed prints exactly" (top: Numerator, bottom: Divisor) {
   expect read_number("{Speed.of(top, bottom)}") == Ratio.of(top, bottom)
 }
+
+test "any time is read back from its text" (recipe: Recipe) {
+  time = recipe.time()
+  expect Time.read("{time}") == time
+}
+
+test "so is a time with more digits than big reads by default, and its negative" {
+  var micros = Ratio.whole(each(1, -1))
+  for _ in 0..400 {
+    micros = micros.mul(Ratio.of(999_999_999_999_999_989, 10.pow(18)))
+  }
+
+  time = Time { micros }
+  expect "{time}".size > 14_000 and Time.read("{time}") == time
+}
