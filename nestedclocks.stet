@@ -6,7 +6,7 @@ pub module
 must only panic explicitly
 must terminate
 
-part terms, proofs/timeline
+part saving, terms, proofs/timeline
 
 import ./core/dial { Dial, shows_alike }
 import ./core/fraction { adds_alike, compares_alike, subtracts_alike }
@@ -18,6 +18,7 @@ import ./core/shape {
 }
 import ./ids
 import ./roster { Roster }
+import ./snapshot { SavedClock, SavedTimer, Snapshot }
 import ./tree { NodeId, Tree, change_skips_nothing, running_skips_nothing }
 import ./core/units
 

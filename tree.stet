@@ -49,6 +49,14 @@ internal fn Tree.new() -> Tree {
   Tree { root, clocks, children: Groups.new(), shape: proof_only(Shape.new(root)) }
 }
 
+internal fn Tree.nodes(self) -> List<NodeId> {
+  proved require @is_valid()
+
+  claim every id: NodeId { result.has(id) == @shape.has(id) }
+
+  @clocks.ids()
+}
+
 internal fn Tree.parent(self, id: NodeId) -> NodeId? {
   proved require @is_valid()
 

@@ -27,6 +27,9 @@ pub fn Dial.new(reading: Time, parent: Time, speed: Speed, is_paused: Bool) -> D
   Dial { offset, speed, is_paused }
 }
 
+// What the clock reads when its parent reads zero.
+pub fn Dial.offset_time(self) -> Time { Time { micros: @offset } }
+
 // Whether the clock moves when its parent does.
 pub fn Dial.is_running(self) -> Bool { not @is_paused and @speed.ratio.sign() > 0 }
 

@@ -1,6 +1,19 @@
-import nestedclocks { AsTime, Timeline }
+import nestedclocks { AsTime, Speed, Timeline }
 
 // Advances, and lists each item that's released with its real time, as in "a@1s b@4/3s".
 pub fn run(edit timeline: Timeline<Text>, elapsed: any AsTime) -> Text {
   timeline.advance(elapsed).map(due => "{due.item}@{due.real_time}").join(" ")
+}
+
+pub fn saved(timeline: Timeline<Text>) -> Text { timeline.save(item => item) }
+
+// World runs at 1/4, and Hero runs at 3 beneath it. Each has a timer, and a second has passed.
+pub fn slow_motion() -> Timeline<Text> {
+  var timeline = Timeline<Text>.new()
+  world = timeline.add_clock(timeline.real_clock, Speed.of(1, 4))
+  hero = timeline.add_clock(world, Speed.of(3))
+  _ = timeline.set_timer(world, 1s, "explosion")
+  _ = timeline.set_timer(hero, 1s, "dodge")
+  _ = timeline.advance(1s)
+  timeline
 }
