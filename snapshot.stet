@@ -2,8 +2,9 @@
 
 import json
 import ./core/dial { Dial }
-import ./core/units { Time }
+import ./core/units { Speed, Time }
 import ./ids { ClockId, TimerId }
+import ./refusals { RestoreProblem }
 
 const heading = "nestedclocks save "
 const version = "1"
@@ -37,4 +38,63 @@ internal fn Snapshot.write(self) -> Text {
   // No line break follows, so that a save which has lost even one byte has lost its end.
   text.add("end")
   text
+}
+
+// Checks only the form of the text, and not that it describes a lawful timeline.
+internal fn Snapshot.read(save: [u8]) -> Snapshot fails RestoreProblem {
+  text = save.utf8() else fail RestoreProblem.damaged(:not_a_save)
+  lines = text.trim_end().lines()
+  named = read_version(lines.first() else "") else fail RestoreProblem.damaged(:not_a_save)
+
+  // With nothing after it, the version itself may have been cut.
+  if named != version and lines.size > 1 { fail RestoreProblem.unknown_version(named) }
+  if lines.size < 4 or lines.last() != "end" { fail RestoreProblem.damaged(:cut_short) }
+  now = read_now(lines[1]) else fail bad_line(1)
+  (next_clock, next_timer) = read_next_ids(lines[2]) else fail bad_line(2)
+  var clocks = List<SavedClock>(), timers = List<SavedTimer>()
+  for at in 3..lines.size - 1 {
+    if lines[at].has('"') {
+      timers.push(read_timer(lines[at]) else fail bad_line(at))
+    } else {
+      clocks.push(read_clock(lines[at]) else fail bad_line(at))
+    }
+  }
+
+  Snapshot { now, next_clock, next_timer, clocks, timers }
+}
+
+fn bad_line(index: Size) -> RestoreProblem { :damaged(:bad_line(index + 1)) }
+
+fn read_version(line: Str) -> Text? {
+  [named] = (try line.strip_prefix(heading)).words().list() else return none
+  named
+}
+
+fn read_now(line: Str) -> Time? {
+  ["now", now] = line.words().list() else return none
+  Time.read(now)
+}
+
+fn read_next_ids(line: Str) -> (ClockId, TimerId)? {
+  ["next", clock, timer] = line.words().list() else return none
+  (try ClockId.read(clock), try TimerId.read(timer))
+}
+
+fn read_clock(line: Str) -> SavedClock? {
+  [id, "beneath", parent, "speed", speed, pause, "offset", offset] =
+    line.words().list() else return none
+  if pause != "paused" and pause != "unpaused" { return none }
+  dial = Dial.from_offset(try Time.read(offset), try Speed.read(speed), pause == "paused")
+  SavedClock { id: try ClockId.read(id), parent: try ClockId.read(parent), dial }
+}
+
+fn read_timer(line: Str) -> SavedTimer? {
+  (before_item, _) = line.cut('"')
+  [id, "on", clock, "at", due] = before_item.words().list() else return none
+  SavedTimer {
+    id: try TimerId.read(id),
+    clock: try ClockId.read(clock),
+    due: try Time.read(due),
+    item: try json.try_decode<Text>(try line.strip_prefix(before_item)),
+  }
 }

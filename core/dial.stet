@@ -27,6 +27,11 @@ pub fn Dial.new(reading: Time, parent: Time, speed: Speed, is_paused: Bool) -> D
   Dial { offset, speed, is_paused }
 }
 
+// Returns the dial that has this `offset_time`.
+pub fn Dial.from_offset(offset: Time, speed: Speed, is_paused: Bool) -> Dial {
+  Dial { offset: offset.micros, speed, is_paused }
+}
+
 // What the clock reads when its parent reads zero.
 pub fn Dial.offset_time(self) -> Time { Time { micros: @offset } }
 

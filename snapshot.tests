@@ -1,0 +1,79 @@
+const sample = """
+  nestedclocks save 1
+  now 4/3s
+  next clock-4 timer-7
+  clock-1 beneath clock-3 speed 1/4 paused offset 250ms
+  clock-3 beneath clock-0 speed 3 unpaused offset -1.5s
+  timer-5 on clock-1 at 1s "é⏰ \\"end\\"\\nend"
+  end
+  """
+
+test "a snapshot is written as the text that it was read from" {
+  snapshot = Snapshot.read(sample)
+  expect snapshot.timers.map(timer => timer.item) == ["é⏰ \"end\"\nend"]
+  expect snapshot.write() == sample
+}
+
+test "any item is read back" (item: Text) {
+  var snapshot = Snapshot.read(sample)
+  snapshot.timers[0].item = item
+  expect Snapshot.read(snapshot.write()) == snapshot
+}
+
+test "so is one that has every character" {
+  var snapshot = Snapshot.read(sample)
+  for code in 0..=0x10_ffff {
+    if Char.of(u32(code)) is some(char) { snapshot.timers[0].item.push_char(char) }
+  }
+
+  expect Snapshot.read(snapshot.write()) == snapshot
+}
+
+test "what an editor does to line breaks isn't damage" {
+  edited = each(sample + "\n", sample.replace("\n", "\r\n") + "\r\n", "\u{feff}" + sample)
+  expect Snapshot.read(edited).write() == sample
+}
+
+test "an unknown version is named, whatever follows it" {
+  named = each("0", "2", "10", "1.1", "99999999999999999999")
+  text = each(sample.replace("save 1", "save {named}"), "nestedclocks save {named}\nanything")
+  expect Snapshot.read(text) fails :unknown_version(found) and found == named
+}
+
+test "text that's cut at any byte is damaged, even in the middle of a character" {
+  expect Snapshot.read(sample.bytes[..each(0..sample.size)]) fails :damaged(
+    :not_a_save | :cut_short
+  )
+}
+
+test "text that's cut in the middle of its version is damaged" {
+  expect Snapshot.read("nestedclocks save 2") fails :damaged(:cut_short)
+}
+
+test "other text isn't a save" {
+  expect Snapshot.read(each("", "soon", "nestedclocks save \nend", "end")) fails :damaged(
+    :not_a_save
+  )
+}
+
+test "a line that can't be read is named" {
+  (good, bad, line) = each(
+    ("now 4/3s", "now 4/0s", 2),
+    ("now 4/3s", "now 4/3s 1s", 2),
+    ("clock-4 timer-7", "timer-7 clock-4", 3),
+    ("speed 1/4", "speed -1/4", 4),
+    (" paused", " asleep", 4),
+    ("-1.5s", "-1.5", 5),
+    ("on clock-1", "on timer-1", 6),
+    ("end\"\n", "end\n", 6),
+    ("end\"\n", "end\" \"more\"\n", 6),
+    ("\\nend", "\\q", 6),
+    ("\nend", "\nend\nend", 7),
+  )
+  expect Snapshot.read(sample.replace(good, bad)) fails :damaged(:bad_line(found)) and found == line
+}
+
+test "half of a surrogate pair, which only an edit can put in an item, reads as JSON has it" {
+  snapshot = Snapshot.read(sample.replace("\\nend", "\\ud800"))
+  expect snapshot.timers[0].item == "é⏰ \"end\"\u{fffd}"
+}
