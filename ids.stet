@@ -6,6 +6,9 @@ pub type ClockId { internal serial: Int }
 
 pub ClockId is Equal
 
+// The real clock of every timeline.
+internal const first_clock = ClockId { serial: 0 }
+
 pub ClockId is Shown {
   fn text(self) -> Text { "clock-{@serial}" }
 }

@@ -16,7 +16,8 @@ import ./core/shape {
   moves_at_its_rate, pruning_keeps_readings, reads_in_order, relinking_keeps_readings,
   runs_only_if_all_above_do,
 }
-import ./ids
+import ./ids { first_clock }
+import ./refusals
 import ./roster { Roster }
 import ./snapshot { SavedClock, SavedTimer, Snapshot }
 import ./tree { NodeId, Tree, change_skips_nothing, running_skips_nothing }
@@ -29,6 +30,8 @@ pub trait AsTime = units.AsTime
 pub type Speed = units.Speed
 pub type Numerator = units.Numerator
 pub type Divisor = ratio.Divisor
+pub type RestoreProblem = refusals.RestoreProblem
+pub type Damage = refusals.Damage
 
 // The exact value of a Time or a Speed, which only claims can use.
 pub type Fraction = fraction.Fraction
@@ -130,10 +133,7 @@ pub fn Timeline.new() -> Timeline<Item> {
   claim every timer: TimerId { result.waiting(timer) is none }
 
   tree = Tree()
-  real_clock = ClockId { serial: 0 }
-  var roster = Roster()
-  roster.add(real_clock, tree.root)
-  Timeline { now: Time.of(0s), real_clock, tree, roster }
+  Timeline { now: Time.of(0s), real_clock: first_clock, roster: Roster(tree.root), tree }
 }
 
 // Adds a running clock that reads zero now.

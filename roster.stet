@@ -3,7 +3,7 @@
 // The tree's own ids are quicker to follow, but they depend on which slots earlier clocks left
 // free. If callers held those, a save would have to record clocks that are long gone.
 
-import ./ids { ClockId }
+import ./ids { ClockId, first_clock }
 import ./tree { NodeId }
 
 pub type Roster { nodes: Map<ClockId, NodeId> = Map(), clocks: Map<NodeId, ClockId> = Map() }
@@ -15,7 +15,12 @@ pub type Roster { nodes: Map<ClockId, NodeId> = Map(), clocks: Map<NodeId, Clock
     if @clocks.get(node) is some(clock) { @nodes.get(clock) == node }
   }
 
-internal fn Roster.new() -> Roster { Roster {} }
+// Returns a roster of just the real clock.
+internal fn Roster.new(root: NodeId) -> Roster {
+  var roster = Roster {}
+  roster.add(first_clock, root)
+  roster
+}
 
 internal fn Roster.node(self, clock: ClockId) -> NodeId? { @nodes.get(clock) }
 

@@ -2,10 +2,23 @@
 
 part of nestedclocks
 
+// No run could give out this many ids, and it leaves room for as many again. So a save that has
+// been edited can't make a count overflow later.
+const most_ids = 1 << 62
+
 // Returns the whole timeline as text. `write_item` gives an item's text, which may hold any
 // characters.
 pub fn Timeline.save<Item: Owned, E>(self, write_item: fn(Item) -> Text fails E) -> Text fails E {
   @snapshot(write_item).write()
+}
+
+// Returns the timeline that was saved, given the save's text or its bytes. `read_item` returns none
+// for an item that it can't read back. It isn't called unless the rest of the save is sound.
+pub fn Timeline.restore(save: [u8], read_item: fn(Str) -> Item?) -> Timeline<Item>
+    fails RestoreProblem {
+  snapshot = Snapshot.read(save)
+  unread = rebuild(snapshot) catch damage { fail RestoreProblem.damaged(damage) }
+  read_items(unread, read_item)
 }
 
 // Lists the clocks and timers by id, so that the text doesn't depend on how they're stored.
@@ -37,4 +50,89 @@ fn Timeline.snapshot<Item: Owned, E>(self, write_item: fn(Item) -> Text fails E)
     clocks,
     timers,
   }
+}
+
+// Returns the timeline that a snapshot describes, with each item still as its text.
+fn rebuild(snapshot: Snapshot) -> Timeline<Text> fails Damage {
+  (next_clock, next_serial) = (snapshot.next_clock.serial, snapshot.next_timer.serial)
+  if next_clock > most_ids or next_serial > most_ids { fail Damage.too_many_ids }
+  if next_clock <= first_clock.serial { fail Damage.reused_id }
+
+  // A paused clock passes no deadline up to its parent. So the clocks stay paused while the timers
+  // are set, and get their own dials from the bottom up. Then no step has to climb the tree.
+  clocks = parents_first(snapshot.clocks)
+  var tree = Tree()
+  var roster = Roster(tree.root)
+  add_paused_clocks(edit tree, edit roster, clocks, next_clock)
+  timers = add_saved_timers(edit tree, roster, snapshot.timers, next_serial)
+  for clock in reverse clocks { tree.set_dial(roster.node(clock.id) else never, clock.dial) }
+
+  if tree.damage_at(snapshot.now) is some(damage) { fail damage }
+  Timeline {
+    now: snapshot.now,
+    real_clock: first_clock,
+    tree,
+    roster,
+    next_clock,
+    timers,
+    next_serial,
+  }
+}
+
+// A clock that was moved may have a lower id than its parent.
+fn parents_first(clocks: [SavedClock]) -> List<SavedClock> fails Damage {
+  var children = clocks.group_by(clock => clock.parent)
+  var ordered = children.swap_remove(first_clock) else [], done = 0
+  while done < ordered.size {
+    decreases (children.size, ordered.size - done)
+
+    if children.swap_remove(ordered[done].id) is some(beneath) { ordered.append(beneath) }
+    done += 1
+  }
+
+  // Any that are left are in a loop, or beneath a clock that isn't there.
+  if not children.is_empty() { fail Damage.not_one_tree }
+  ordered
+}
+
+fn add_paused_clocks(edit tree: Tree, edit roster: Roster, clocks: [SavedClock], next_clock: Int)
+    fails Damage {
+  paused = Dial.from_offset(Time.of(0s), Speed.of(1), is_paused: true)
+  for clock in clocks {
+    if clock.id.serial >= next_clock or roster.node(clock.id) is not none { fail Damage.reused_id }
+    parent = roster.node(clock.parent) else fail Damage.not_one_tree
+    roster.add(clock.id, tree.add(parent, paused))
+  }
+}
+
+fn add_saved_timers(
+  edit tree: Tree,
+  roster: Roster,
+  saved: [SavedTimer],
+  next_serial: Int,
+) -> Map<Int, Timer<Text>> fails Damage {
+  var timers = Map<Int, Timer<Text>>()
+  for timer in saved {
+    serial = timer.id.serial
+    if serial >= next_serial or timers.has(serial) { fail Damage.reused_id }
+    clock = roster.node(timer.clock) else fail Damage.timer_without_clock
+    ticket = tree.add_timer(clock, Deadline { due: timer.due, serial })
+    timers[serial] = Timer { item: timer.item, clock, ticket }
+  }
+
+  timers
+}
+
+fn read_items<Item: Owned>(
+  take unread: Timeline<Text>,
+  read_item: fn(Str) -> Item?,
+) -> Timeline<Item> fails RestoreProblem {
+  Timeline { now, real_clock, tree, roster, next_clock, timers: texts, next_serial } = take unread
+  var timers = Map<Int, Timer<Item>>()
+  for serial, timer in texts {
+    item = read_item(timer.item) else fail RestoreProblem.unreadable_item(TimerId { serial })
+    timers[serial] = Timer { item, clock: timer.clock, ticket: timer.ticket }
+  }
+
+  Timeline { now, real_clock, tree, roster, next_clock, timers, next_serial }
 }

@@ -15,6 +15,7 @@ import ./core/fraction { Fraction, compares_alike, order_is_transitive }
 import ./core/queue { Deadline, Queue, Ticket, front_is_first }
 import ./core/shape { Link, Shape, reads_in_order }
 import ./core/units { Speed, Time }
+import ./refusals { Damage }
 
 // `ticket` is for this clock's deadline in its parent's queue, if it has one there.
 pub type Node { dial: Dial, queue: Queue = Queue(), ticket: Ticket? = none }
@@ -136,6 +137,34 @@ internal fn Tree.due(self, serial: ProofOnly<Int>, clock: NodeId, ticket: Ticket
   claim @alarms.get(serial)?.due == result
 
   @clocks.at(clock).queue.get(ticket).due
+}
+
+// Says if any clock reads less than zero, or is past one of its timers, at the real time `now`.
+internal fn Tree.damage_at(self, now: Time) -> Damage? {
+  proved require @is_valid()
+
+  claim if result is none { @has_none_overdue(now.value()) }
+
+  // If parents were added before their children, each reading takes one step, however deep it is.
+  // Readings can be long, so a parent's is only kept until its last child has used it.
+  var kept = Map<NodeId, Time>()
+  for id in @clocks.ids() {
+    node = @clocks.at(id)
+    var reading = now
+    if @children.owner_of(id) is some(parent) {
+      reading = node.dial.reading_at(kept.get(parent) else @reading(parent, now))
+      if @children.members_of(parent).last() == id { kept.swap_remove(parent) }
+    }
+
+    if reading.compare(0s) < 0 { return :negative_reading }
+    if node.queue.first() is some(first) and first.due.compare(reading) < 0 {
+      return :overdue_timer
+    }
+
+    if not @children.members_of(id).is_empty() { kept[id] = reading }
+  }
+
+  none
 }
 
 internal fn Tree.add(edit self, parent: NodeId, take dial: Dial) -> NodeId {

@@ -1,4 +1,4 @@
-import nestedclocks { AsTime, Speed, Timeline }
+import nestedclocks { AsTime, RestoreProblem, Speed, Timeline }
 
 // Advances, and lists each item that's released with its real time, as in "a@1s b@4/3s".
 pub fn run(edit timeline: Timeline<Text>, elapsed: any AsTime) -> Text {
@@ -6,6 +6,10 @@ pub fn run(edit timeline: Timeline<Text>, elapsed: any AsTime) -> Text {
 }
 
 pub fn saved(timeline: Timeline<Text>) -> Text { timeline.save(item => item) }
+
+pub fn restored(save: [u8]) -> Timeline<Text> fails RestoreProblem {
+  Timeline<Text>.restore(save, text => text)
+}
 
 // World runs at 1/4, and Hero runs at 3 beneath it. Each has a timer, and a second has passed.
 pub fn slow_motion() -> Timeline<Text> {

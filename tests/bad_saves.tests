@@ -1,0 +1,93 @@
+// Saves that have been edited or cut short.
+
+import nestedclocks { Damage, RestoreProblem, Speed, Time, TimerId, Timeline }
+import ./helpers { restored, run, saved, slow_motion }
+
+// tests/saving.tests shows the text that this starts from.
+fn edited(part: Str, by: Str) -> Text {
+  save = saved(slow_motion())
+  expect save.count(part) == 1
+  save.replace(part, by)
+}
+
+test "a version that doesn't exist is refused for that" {
+  expect restored(edited("save 1", "save 2")) fails :unknown_version("2")
+}
+
+test "a save that's cut short anywhere is damaged" {
+  save = saved(slow_motion())
+  expect restored(save[..each(0..save.size)]) fails :damaged(_)
+}
+
+const unlawful_edits: List<(Text, Text, Damage)> = [
+  ("clock-1 beneath clock-0", "clock-1 beneath clock-2", :not_one_tree),
+  ("clock-2 beneath clock-1", "clock-2 beneath clock-2", :not_one_tree),
+  ("clock-2 beneath clock-1", "clock-2 beneath clock-7", :not_one_tree),
+  ("on clock-2", "on clock-7", :timer_without_clock),
+  ("clock-2 at 1s", "clock-2 at 749999999/1000000000s", :overdue_timer),
+  ("on clock-2 at 1s", "on clock-0 at 999ms", :overdue_timer),
+  ("3 unpaused offset 0s", "3 paused offset 2s", :overdue_timer),
+  ("3 unpaused offset 0s", "0 unpaused offset 2s", :overdue_timer),
+  ("1/4 unpaused offset 0s", "1/4 paused offset 500ms", :overdue_timer),
+  ("now 1s", "now 2s", :overdue_timer),
+  ("now 1s", "now -1s", :negative_reading),
+  ("3 unpaused offset 0s", "3 unpaused offset -751ms", :negative_reading),
+  ("timer-1 on", "timer-0 on", :reused_id),
+  ("timer-1 on", "timer-2 on", :reused_id),
+  ("clock-2 beneath", "clock-1 beneath", :reused_id),
+  ("clock-2 beneath", "clock-0 beneath", :reused_id),
+  ("next clock-3", "next clock-2", :reused_id),
+  ("next clock-3", "next clock-4611686018427387905", :too_many_ids),
+  ("timer-2\n", "timer-9223372036854775807\n", :too_many_ids),
+  ("speed 3", "speed -3", :bad_line(5)),
+  ("speed 1/4", "speed 1/0", :bad_line(4)),
+  ("clock-2 at 1s", "clock-2 at 1/0s", :bad_line(7)),
+]
+
+test "an edit that breaks a rule is damage, whether or not the items can be read" {
+  (part, by, expected) = unlawful_edits[each(0..unlawful_edits.size)]
+  save = edited(part, by)
+  expect restored(save) fails :damaged(damage) and damage == expected
+  expect Timeline<Text>.restore(save, _ => panic("an item was read")) fails :damaged(_)
+}
+
+test "the real clock's id can't be the next one" {
+  expect restored("nestedclocks save 1\nnow 0s\nnext clock-0 timer-0\nend") fails :damaged(
+    :reused_id
+  )
+}
+
+test "an edit that leaves a lawful timeline takes effect" {
+  var timeline = restored(edited("clock-2 at 1s", "clock-2 at 6/8s"))
+  expect run(edit timeline, 3s) == "dodge@1s explosion@4s"
+}
+
+test "ties go by id, whatever the order of the lines" {
+  var lines = edited("clock-2 at 1s", "clock-2 at 3s").lines().map(line => "{line}")
+  lines[3..7].reverse()
+  var timeline = restored(lines.join("\n"))
+  expect run(edit timeline, 3s) == "explosion@4s dodge@4s"
+}
+
+test "the highest counts that are accepted leave room for more ids" {
+  most = 1 << 62
+  var timeline = restored(edited("clock-3 timer-2", "clock-{most} timer-{most}"))
+  for serial in most..most + 100 {
+    clock = timeline.add_clock(timeline.real_clock)
+    expect "{clock} {timeline.set_timer(clock, 1s, "new")}" == "clock-{serial} timer-{serial}"
+  }
+}
+
+test "a refusal can be shown to a person" {
+  timer = TimerId.read("timer-2") else panic("that's a timer's id")
+  problems: List<RestoreProblem> = [
+    :unknown_version("2"),
+    :damaged(:bad_line(4)),
+    :unreadable_item(timer),
+  ]
+  expect problems.map(problem => "{problem}") == [
+    "the save's version, 2, is unknown",
+    "the save is damaged: line 4 can't be read",
+    "the item of timer-2 can't be read",
+  ]
+}
