@@ -148,15 +148,42 @@ fn Pair.expect_agreement(self) {
   }
 }
 
-fn play(steps: [Step]) {
+fn Pair.new() -> Pair {
   timeline = Timeline<Int>.new()
-  var pair = Pair { clocks: [timeline.real_clock], timeline, model: Model {}, timers: [] }
-  for step in steps {
-    expected = pair.model.refusal(step)
-    var refusal: Problem? = none
-    pair.apply(step) catch problem { refusal = problem }
-    expect refusal == expected
-    pair.expect_agreement()
+  Pair { clocks: [timeline.real_clock], timeline, model: Model {}, timers: [] }
+}
+
+fn Pair.play(edit self, step: Step) {
+  expected = @model.refusal(step)
+  var refusal: Problem? = none
+  @apply(step) catch problem { refusal = problem }
+  expect refusal == expected
+  @expect_agreement()
+}
+
+fn play(steps: [Step]) {
+  var pair = Pair()
+  for step in steps { pair.play(step) }
+}
+
+fn Pair.save(self) -> Text { @timeline.save(item => "{item}") }
+
+fn restore(save: Str) -> Timeline<Int> { Timeline<Int>.restore(save, text => text.to_int()) }
+
+// One timeline is saved and restored every `interval` steps, and the other never is.
+fn play_with_restores(steps: [Step], interval: Int) {
+  var original = Pair(), reloaded = Pair()
+  for at, step in steps {
+    original.apply(step) catch _ {}
+    reloaded.play(step)
+    save = reloaded.save()
+    expect save == original.save()
+    expect reloaded.clocks == original.clocks and reloaded.timers == original.timers
+    if at % interval == 0 {
+      reloaded.timeline = restore(save)
+      expect reloaded.save() == save
+      reloaded.expect_agreement()
+    }
   }
 }
 
@@ -166,8 +193,7 @@ test "a timeline agrees with the model, with numbers of any size" (steps: List<S
 
 // Generated lists are short, and their numbers seldom tie. So these runs are long, use small
 // numbers, and add more than they take away.
-test "a timeline agrees with the model through long, busy runs" {
-  var rng = random.new(each(0..40))
+fn busy_steps(edit rng: random.Rng, count: Size) -> List<Step> {
   common: List<Action> = [
     :add_clock,
     :resume,
@@ -178,13 +204,18 @@ test "a timeline agrees with the model through long, busy runs" {
     :release_next,
   ]
   actions = Action.all.list() + common + common
-  play(List.filled_by(150, _ => Step {
+  List.filled_by(count, _ => Step {
     action: actions[rng.below(actions.size)],
     pick: u8(rng.below(256)),
     other: u8(rng.below(256)),
     top: rng.below(7),
     bottom: 1 + rng.below(3),
-  }))
+  })
+}
+
+test "a timeline agrees with the model through long, busy runs" {
+  var rng = random.new(each(0..40))
+  play(busy_steps(edit rng, 150))
 }
 
 // Nested speeds with no common factors make times that are hundreds of digits long.
@@ -199,4 +230,55 @@ test "a timeline agrees with the model through a long run of huge numbers" {
     top: rng.below(1 << 55),
     bottom: 1 + rng.below(1 << 55),
   }))
+}
+
+test "a restored timeline goes on as the original does, with numbers of any size" (
+  steps: List<Step>,
+) {
+  play_with_restores(steps, 1)
+}
+
+test "a restored timeline goes on as the original does through long, busy runs" {
+  var rng = random.new(each(0..10))
+  play_with_restores(busy_steps(edit rng, 150), each(1, 17))
+}
+
+// Makes up a model that no calls led to, in which any clock may be any other's parent. It may have
+// a loop, a negative reading or an overdue timer.
+fn made_up_model(edit rng: random.Rng) -> Model {
+  size = 1 + rng.below(5)
+  var model = Model {}
+  model.clocks[0].reading = Fraction(rng.below(20) - 1, 3)
+  for _ in 1..size {
+    model.clocks.push(ModelClock {
+      parent: rng.below(size) * rng.below(2),
+      speed: Fraction(rng.below(4), 1 + rng.below(3)),
+      reading: Fraction(rng.below(20) - 1, 3),
+      is_paused: rng.below(4) == 0,
+    })
+  }
+
+  for item in 0..rng.below(6) {
+    clock = rng.below(size)
+    due = model.clocks[clock].reading.plus(Fraction(rng.below(12) - 1, 3))
+    model.timers.push(ModelTimer { item, clock, due })
+  }
+
+  model
+}
+
+test "a save that's written by hand is refused just if it's unlawful, and else keeps the rules" {
+  var rng = random.new(each(0..300))
+  model = made_up_model(edit rng)
+  save = model.written()
+  if not model.is_lawful() {
+    expect restore(save) fails :damaged(:not_one_tree | :negative_reading | :overdue_timer)
+    return
+  }
+
+  clocks = List.filled_by(model.clocks.size, at => ClockId.read("clock-{at}") else panic("an id"))
+  timers = List.filled_by(model.timers.size, at => TimerId.read("timer-{at}") else panic("an id"))
+  var pair = Pair { timeline: restore(save), model, clocks, timers }
+  pair.expect_agreement()
+  for step in busy_steps(edit rng, 20) { pair.play(step) }
 }

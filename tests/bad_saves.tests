@@ -91,3 +91,37 @@ test "a refusal can be shown to a person" {
     "the item of timer-2 can't be read",
   ]
 }
+
+// Puts one of a save's own words, or any text, in place of a word.
+data Edit { line: u8, word: u8, by: Replacement }
+
+type Replacement = word(u8) | text(Text) | digits(u64)
+
+test "whatever is edited, a save is refused or gives a timeline that runs in order and saves again" (
+  edits: List<Edit>,
+) {
+  original = saved(slow_motion())
+  words = original.words().list()
+  var lines = original.lines().map(line => line.words().map(word => "{word}"))
+  for Edit { line, word, by } in edits {
+    var changed = copy lines
+    edit row = changed[line % lines.size]
+    edit spot = row[word % row.size]
+    spot = match by {
+      :word(at) => words[at % words.size]
+      :text(text) => text
+      :digits(number) => spot.replace("{number % 4}", "{number / 4}")
+    }
+
+    // Edits that are accepted build on each other.
+    var timeline = restored(changed.map(cells => cells.join(" ")).join("\n")) catch _ { continue }
+    lines = changed
+    save = saved(timeline)
+    expect saved(restored(save)) == save
+    while timeline.next_due() is some(next) {
+      expect next.compare(timeline.now) >= 0
+      due = timeline.release_next(next) else panic("it's due")
+      expect timeline.reading(due.clock) == due.reading
+    }
+  }
+}

@@ -100,6 +100,42 @@ fn Model.run_to(edit self, until: Fraction) {
   }
 }
 
+pub fn Model.is_lawful(self) -> Bool {
+  for start, clock in @clocks {
+    var top = start
+    for _ in @clocks { top = @clocks[top].parent else top }
+    if top != 0 or clock.reading.top.negative { return false }
+  }
+
+  @timers.all(timer => not timer.due.is_below(@clocks[timer.clock].reading))
+}
+
+// Writes a save as README.md describes it, for a model from which nothing has been removed.
+pub fn Model.written(self) -> Text {
+  var text = "nestedclocks save 1\nnow {@now().written()}s\n"
+  text.add("next clock-{@clocks.size} timer-{@timers.size}\n")
+  for at, clock in @clocks {
+    parent = clock.parent else continue
+    (pause, rate) = if clock.is_paused {
+      ("paused", Fraction(0))
+    } else {
+      ("unpaused", clock.speed)
+    }
+
+    offset = clock.reading.minus(rate.times(@clocks[parent].reading))
+    text.add("clock-{at} beneath clock-{parent} speed {clock.speed.written()} ")
+    text.add("{pause} offset {offset.written()}s\n")
+  }
+
+  for timer in @timers {
+    text.add(
+      "timer-{timer.item} on clock-{timer.clock} at {timer.due.written()}s \"{timer.item}\"\n"
+    )
+  }
+
+  text + "end"
+}
+
 pub fn Model.remove_clock(edit self, top: Int) -> List<Int> {
   for clock in 0..@clocks.size {
     if @is_at_or_beneath(clock, top) { @clocks[clock].is_removed = true }
