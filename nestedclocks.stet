@@ -81,22 +81,9 @@ pub type Timeline<Item: Owned> {
   // The clocks form one tree, with the real clock at its top.
   claim @tree.is_valid() and @roster.node(@real_clock) == @tree.root
   // The roster has just the clocks that are in the tree.
-  claim every node: NodeId {
-    if @roster.clock(node) is some(clock) {
-      @tree.shape.has(node) and clock.serial < @next_clock
-    } else {
-      not @tree.shape.has(node)
-    }
-  }
+  claim names_every_clock(@roster, @tree, @next_clock)
   // The tree has just the timers that are waiting.
-  claim every serial: Int {
-    match (@timers.get(serial), @tree.alarms.get(serial)) {
-      (some(timer), some(alarm)) =>
-        timer.clock == alarm.clock and timer.ticket == alarm.ticket and serial < @next_serial
-      (none, none) => true
-      else => false
-    }
-  }
+  claim places_every_timer(@timers, @tree, @next_serial)
   // No clock ever gets past a timer that's still waiting.
   claim @tree.has_none_overdue(@now.value())
   // Real time never goes back.
@@ -440,6 +427,8 @@ pub fn Timeline.advance(edit self, elapsed: any AsTime) -> List<Due<Item>> fails
     spec before = self
     next = @step_toward(until)
     due = take next else break
+    prove before.has(due.clock)
+      and before.tree.alarms.get(due.timer.serial)?.clock == @node(due.clock)
     proof reads_in_order(@tree.shape, @node(due.clock), before.now.value(), @now.value())
     proof compares_alike(@reads(due.clock), due.reading.value(), before.reads(due.clock))
     prove (old self).was_due(due)
@@ -476,6 +465,10 @@ fn Timeline.step_toward(edit self, until: Time) -> Due<Item>? {
   proved require not until.value().is_below(@now.value())
 
   claim identical(@tree.shape, old @tree.shape), @next_serial == old @next_serial
+  claim if result is some(due) {
+    (old @tree).alarms.get(due.timer.serial)?.clock == @roster.node(due.clock)
+  }
+
   claim not @now.value().is_below((old @now).value())
   claim @has_stepped(old self, until, result)
   claim if result is not none { @timers.size < old @timers.size }
@@ -552,6 +545,7 @@ fn Timeline.release(edit self, serial: Int) -> Due<Item> {
   claim identical(@tree.shape, old @tree.shape)
   claim @has_dropped(old self, result.timer), (old self).holds(result.timer, result.item)
   claim (old self).waiting(result.timer) == Waiting { clock: result.clock, due: result.reading }
+  claim (old @tree).alarms.get(serial)?.clock == @roster.node(result.clock)
   claim result.timer.serial == serial and result.real_time == @now
   claim @timers.size < old @timers.size
 
@@ -572,6 +566,8 @@ fn Timeline.find(self, clock: ClockId) -> NodeId {
 
 fn Timeline.id_of(self, node: NodeId) -> ClockId {
   proved require @tree.shape.has(node)
+
+  claim @roster.clock(node) == result and @roster.node(result) == node
 
   @roster.clock(node) else never
 }

@@ -17,6 +17,14 @@ pub type Roster { nodes: Map<ClockId, NodeId> = Map(), clocks: Map<NodeId, Clock
 
 // Returns a roster of just the real clock.
 internal fn Roster.new(root: NodeId) -> Roster {
+  claim every clock: ClockId {
+    result.node(clock) == if clock == first_clock { some(root) } else { none }
+  }
+
+  claim every node: NodeId {
+    result.clock(node) == if node == root { some(first_clock) } else { none }
+  }
+
   var roster = Roster {}
   roster.add(first_clock, root)
   roster

@@ -65,7 +65,7 @@ fn rebuild(snapshot: Snapshot) -> Timeline<Text> fails Damage {
   var roster = Roster(tree.root)
   add_paused_clocks(edit tree, edit roster, clocks, next_clock)
   timers = add_saved_timers(edit tree, roster, snapshot.timers, next_serial)
-  for clock in reverse clocks { tree.set_dial(roster.node(clock.id) else never, clock.dial) }
+  set_saved_dials(edit tree, roster, clocks)
 
   if tree.damage_at(snapshot.now) is some(damage) { fail damage }
   Timeline {
@@ -97,8 +97,21 @@ fn parents_first(clocks: [SavedClock]) -> List<SavedClock> fails Damage {
 
 fn add_paused_clocks(edit tree: Tree, edit roster: Roster, clocks: [SavedClock], next_clock: Int)
     fails Damage {
+  proved require is_sound(tree, roster, next_clock)
+
+  claim if succeeds {
+    is_sound(tree, roster, next_clock) and identical(tree.alarms, old tree.alarms)
+  }
+
+  claim if succeeds {
+    every clock in clocks { is_linked(tree, roster, clock.id) }
+  }
+
   paused = Dial.from_offset(Time.of(0s), Speed.of(1), is_paused: true)
-  for clock in clocks {
+  for at, clock in clocks {
+    invariant is_sound(tree, roster, next_clock) and identical(tree.alarms, old tree.alarms)
+    invariant every done in 0..at { is_linked(tree, roster, clocks[done].id) }
+
     if clock.id.serial >= next_clock or roster.node(clock.id) is not none { fail Damage.reused_id }
     parent = roster.node(clock.parent) else fail Damage.not_one_tree
     roster.add(clock.id, tree.add(parent, paused))
@@ -111,8 +124,19 @@ fn add_saved_timers(
   saved: [SavedTimer],
   next_serial: Int,
 ) -> Map<Int, Timer<Text>> fails Damage {
+  proved require tree.is_valid(), every serial: Int { tree.alarms.get(serial) is none }
+  proved require every clock: ClockId {
+    if roster.node(clock) is some(node) { tree.shape.has(node) }
+  }
+
+  claim tree.is_valid(), identical(tree.shape, old tree.shape)
+  claim if succeeds { places_every_timer(result, tree, next_serial) }
+
   var timers = Map<Int, Timer<Text>>()
   for timer in saved {
+    invariant tree.is_valid() and identical(tree.shape, old tree.shape)
+    invariant places_every_timer(timers, tree, next_serial)
+
     serial = timer.id.serial
     if serial >= next_serial or timers.has(serial) { fail Damage.reused_id }
     clock = roster.node(timer.clock) else fail Damage.timer_without_clock
@@ -123,13 +147,38 @@ fn add_saved_timers(
   timers
 }
 
+fn set_saved_dials(edit tree: Tree, roster: Roster, clocks: [SavedClock]) {
+  proved require tree.is_valid(), every clock in clocks { is_linked(tree, roster, clock.id) }
+
+  claim tree.is_valid(), identical(tree.alarms, old tree.alarms), has_parents_of(tree, old tree)
+
+  for clock in reverse clocks {
+    invariant tree.is_valid() and identical(tree.alarms, old tree.alarms)
+    invariant has_parents_of(tree, old tree)
+
+    tree.set_dial(roster.node(clock.id) else never, clock.dial)
+  }
+}
+
 fn read_items<Item: Owned>(
   take unread: Timeline<Text>,
   read_item: fn(Str) -> Item?,
 ) -> Timeline<Item> fails RestoreProblem {
+  claim if succeeds {
+    result.now == (old unread).now and identical(result.tree, (old unread).tree)
+  }
+
   Timeline { now, real_clock, tree, roster, next_clock, timers: texts, next_serial } = take unread
   var timers = Map<Int, Timer<Item>>()
   for serial, timer in texts {
+    invariant every other: Int {
+      match (timers.get(other), texts.get(other)) {
+        (some(done), some(text)) => done.clock == text.clock and done.ticket == text.ticket
+        (none, _) => _rest.has(other) == texts.has(other)
+        else => false
+      }
+    }
+
     item = read_item(timer.item) else fail RestoreProblem.unreadable_item(TimerId { serial })
     timers[serial] = Timer { item, clock: timer.clock, ticket: timer.ticket }
   }

@@ -3,6 +3,33 @@
 
 part of nestedclocks
 
+// Whether the roster has just the tree's clocks, and their ids have all been given out.
+spec fn names_every_clock(roster: Roster, tree: Tree, next_clock: Int) -> Bool {
+  every node: NodeId {
+    if roster.clock(node) is some(clock) {
+      tree.shape.has(node) and clock.serial < next_clock
+    } else {
+      not tree.shape.has(node)
+    }
+  }
+}
+
+// Whether `timers` has just the tree's timers, and their ids have all been given out.
+spec fn places_every_timer<Item: Owned>(
+  timers: Map<Int, Timer<Item>>,
+  tree: Tree,
+  next_serial: Int,
+) -> Bool {
+  every serial: Int {
+    match (timers.get(serial), tree.alarms.get(serial)) {
+      (some(timer), some(alarm)) =>
+        timer.clock == alarm.clock and timer.ticket == alarm.ticket and serial < next_serial
+      (none, none) => true
+      else => false
+    }
+  }
+}
+
 spec fn Timeline.has(self, clock: ClockId) -> Bool { @roster.node(clock) is not none }
 
 // A clock's node in the tree, and a node's clock. These only mean something if it's in the
@@ -138,8 +165,9 @@ spec fn Timeline.was_due(self, due: Due<Item>) -> Bool {
 // Whether every timer that's due now was set after this one.
 spec fn Timeline.has_none_before(self, timer: TimerId) -> Bool {
   every other: TimerId {
-    if @waiting(other) is some(set) and @runs(set.clock) {
-      @reads(set.clock).is_below(set.due.value()) or timer.serial < other.serial
+    if @tree.alarms.get(other.serial) is some(alarm) and @tree.shape.is_running(alarm.clock) {
+      @tree.shape.reading(alarm.clock, @now.value()).is_below(alarm.due.value())
+        or timer.serial < other.serial
     }
   }
 }
@@ -190,4 +218,22 @@ spec fn Timeline.keeps_pauses_since(self, before: Timeline<Item>) -> Bool {
 // Whether a clock is paused, or is anywhere beneath one that is.
 spec fn Timeline.is_held(self, clock: ClockId) -> Bool {
   any top: ClockId { @is_within(clock, top) and @setting(top)?.is_paused == true }
+}
+
+// Whether the clocks of a timeline that's being restored are in order so far.
+spec fn is_sound(tree: Tree, roster: Roster, next_clock: Int) -> Bool {
+  tree.is_valid()
+    and roster.node(first_clock) == tree.root
+    and names_every_clock(roster, tree, next_clock)
+}
+
+// Whether a clock is in the tree, and isn't the real clock.
+spec fn is_linked(tree: Tree, roster: Roster, clock: ClockId) -> Bool {
+  roster.node(clock) is some(node) and tree.shape.link(node) is not none
+}
+
+spec fn has_parents_of(tree: Tree, before: Tree) -> Bool {
+  tree.root == before.root and tree.shape.root == before.shape.root and every node: NodeId {
+    tree.shape.link(node)?.parent == before.shape.link(node)?.parent
+  }
 }

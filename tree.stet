@@ -148,23 +148,43 @@ internal fn Tree.damage_at(self, now: Time) -> Damage? {
   // If parents were added before their children, each reading takes one step, however deep it is.
   // Readings can be long, so a parent's is only kept until its last child has used it.
   var kept = Map<NodeId, Time>()
-  for id in @clocks.ids() {
-    node = @clocks.at(id)
-    var reading = now
-    if @children.owner_of(id) is some(parent) {
-      reading = node.dial.reading_at(kept.get(parent) else @reading(parent, now))
-      if @children.members_of(parent).last() == id { kept.swap_remove(parent) }
+  ids = @clocks.ids()
+  for at, id in ids {
+    invariant @has_readings(kept, now)
+    invariant every done in 0..at { @has_none_overdue_on(ids[done], now.value()) }
+
+    reading = @reading_with(kept, id, now)
+    if reading.compare(0s) < 0 { return :negative_reading }
+    if @clocks.at(id).queue.first() is some(first) and first.due.compare(reading) < 0 {
+      return :overdue_timer
     }
 
-    if reading.compare(0s) < 0 { return :negative_reading }
-    if node.queue.first() is some(first) and first.due.compare(reading) < 0 {
-      return :overdue_timer
+    proof first_speaks_for_all(self, id, reading.value(), now.value())
+    if @children.owner_of(id) is some(parent) and @children.members_of(parent).last() == id {
+      kept.swap_remove(parent)
     }
 
     if not @children.members_of(id).is_empty() { kept[id] = reading }
   }
 
+  proof no_clock_has_one_overdue(self, ids, now.value())
   none
+}
+
+// Returns what `reading` does, in one step if `kept` has the parent's reading.
+fn Tree.reading_with(self, kept: Map<NodeId, Time>, id: NodeId, now: Time) -> Time {
+  proved require @is_valid(), @shape.has(id), @has_readings(kept, now)
+
+  claim result.value().equals(@shape.reading(id, now.value()))
+
+  if @children.owner_of(id) is some(parent) and kept.get(parent) is some(above) {
+    dial = @clocks.at(id).dial
+    reading = dial.reading_at(above)
+    proof shows_alike(dial, above.value(), @shape.reading(parent, now.value()), reading.value())
+    return reading
+  }
+
+  @reading(id, now)
 }
 
 internal fn Tree.add(edit self, parent: NodeId, take dial: Dial) -> NodeId {

@@ -130,6 +130,24 @@ pub spec fn Tree.has_none_overdue(self, now: Fraction) -> Bool {
   }
 }
 
+// The same, of one clock's own timers.
+spec fn Tree.has_none_overdue_on(self, id: NodeId, now: Fraction) -> Bool {
+  opaque
+
+  every serial: Int {
+    if @alarms.get(serial) is some(alarm) and alarm.clock == id {
+      not alarm.due.value().is_below(@shape.reading(id, now))
+    }
+  }
+}
+
+// Whether each of `readings` is what its clock reads at the real time `now`.
+spec fn Tree.has_readings(self, readings: Map<NodeId, Time>, now: Time) -> Bool {
+  every id: NodeId {
+    if readings.get(id) is some(reading) { reading.value().equals(@shape.reading(id, now.value())) }
+  }
+}
+
 // Whether no running clock has got to one of its timers, at the real time `now`.
 pub spec fn Tree.has_none_due(self, now: Fraction) -> Bool {
   every serial: Int {
@@ -207,6 +225,45 @@ pub proof fn running_skips_nothing(tree: Tree, now: Fraction, until: Fraction) {
       if tree.alarms.get(serial) is some(alarm) and tree.next() is some(first) {
         reads_in_order(tree.shape, alarm.clock, until, first.due.value())
       }
+    }
+  }
+}
+
+// A clock that hasn't passed the first deadline in its queue hasn't passed any of its timers.
+proof fn first_speaks_for_all(tree: Tree, id: NodeId, reading: Fraction, now: Fraction) {
+  require tree.is_valid(), reading.equals(tree.shape.reading(id, now))
+  require if tree.front(id) is some(first) { not first.due.value().is_below(reading) }
+
+  claim tree.has_none_overdue_on(id, now)
+
+  prove every serial: Int {
+    if tree.alarms.get(serial) is some(alarm) and alarm.clock == id {
+      not alarm.due.value().is_below(tree.shape.reading(id, now))
+    }
+  } by {
+    if tree.alarms.get(serial) is some(alarm) and tree.clocks.get(id) is some(node) {
+      front_is_first(node.queue, alarm.ticket)
+      compares_alike(reading, tree.shape.reading(id, now), alarm.due.value())
+      if tree.front(id) is some(first) {
+        order_is_transitive(reading, first.due.value(), alarm.due.value())
+      }
+    }
+  }
+}
+
+proof fn no_clock_has_one_overdue(tree: Tree, ids: [NodeId], now: Fraction) {
+  require tree.is_valid(),
+    every id: NodeId {
+      if tree.shape.has(id) { ids.has(id) }
+    }
+
+  require every id in ids { tree.has_none_overdue_on(id, now) }
+
+  claim tree.has_none_overdue(now)
+
+  prove every serial: Int {
+    if tree.alarms.get(serial) is some(alarm) {
+      ids.has(alarm.clock) and tree.has_none_overdue_on(alarm.clock, now)
     }
   }
 }
