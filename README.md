@@ -49,18 +49,84 @@ demo/main.stet is a longer example, which also pauses, moves and removes clocks.
 | `release_next(until)` | Runs to the next timer and returns it. If none is due by the real time `until`, it runs to there and returns none. |
 | `advance(elapsed)` | Runs for that long, and returns all the timers that came due. A change that you then make applies from the end of that time. |
 | `next_due()` | The real time of the next timer, so that you know how long to sleep. |
+| `save(write_item)`, `Timeline<Item>.restore(save, read_item)` | Write the whole timeline as text, and make it again from that. |
 
 A released timer is a `Due`, with its `item`, `timer`, `clock`, the clock's `reading` and the `real_time`. Timers that are due together come out in the order they were set. To repeat a timer without drift, set it again when `release_next` returns it.
 
-A call that's refused fails with a `Problem`: `:no_such_clock`, `:in_the_past`, `:real_clock_is_fixed` or `:beneath_itself`. An id belongs to the timeline that made it, and to later copies of that. Another timeline may take it for one of its own.
+A call that's refused fails with a `Problem`: `:no_such_clock`, `:in_the_past`, `:real_clock_is_fixed` or `:beneath_itself`. An id belongs to the timeline that made it, and to later copies and saves of that. Ids have no random tag, so an id from another timeline, or one that was made after the save that you restored, may be mistaken for a timeline's own.
 
 Wherever a call takes a time, pass a Duration such as `250ms`, or a `Time` such as `Time.seconds(1001, 30_000)`. A Time has `==`, `compare`, `add`, `sub` and `times`, which are exact, and `to_duration(rounding)`, `in_units(unit, rounding)` and `float_seconds()`, which round.
+
+## Saving and restoring
+
+```stet
+import local/nestedclocks { ClockId, Speed, Timeline }
+
+fn main() {
+  var timeline = Timeline<Int>.new()
+  world = timeline.add_clock(timeline.real_clock, Speed.of(1, 4))
+  _ = timeline.set_timer(world, 1s, 42)
+  _ = timeline.advance(1s)
+
+  // Keep both of these texts, in a file for example.
+  save = timeline.save(item => "{item}")
+  world_text = "{world}"
+  Console.print(save)
+
+  // In another run:
+  var restored = Timeline<Int>.restore(save, text => text.to_int())
+  same_world = ClockId.read(world_text) else panic("that isn't a clock's id")
+  Console.print("the world reads {restored.reading(same_world)}")
+  for due in restored.advance(3s) { Console.print("{due.item} at {due.real_time}") }
+}
+```
+```text
+nestedclocks save 1
+now 1s
+next clock-2 timer-1
+clock-1 beneath clock-0 speed 1/4 unpaused offset 0s
+timer-0 on clock-1 at 1s "42"
+end
+the world reads 250ms
+42 at 4s
+```
+
+You can save at any moment. The restored timeline stands where the saved one stood, and answers every later call as that would have, new ids included. An item's text may hold any characters. If your writer fails, `save` fails with the same failure. `restore` takes the text or its bytes.
+
+For your own data, write a `ClockId`, `TimerId`, `Time` or `Speed` as `"{value}"`, and read it back exactly with `ClockId.read(text)` and so on, which return none for text that isn't one. All four can also be fields of a type that `is Json`.
+
+`restore` gives a whole timeline, or fails with a `RestoreProblem`, which can be shown to a person:
+
+| Problem | When |
+|-|-|
+| `:unknown_version(version)` | The first line names a version other than 1. |
+| `:damaged(damage)` | The text isn't a save, is cut short, or describes a timeline that breaks the rules. The `Damage` says how. |
+| `:unreadable_item(timer)` | Your reader returned none for that timer's item. |
+
+An edit that leaves a lawful timeline isn't noticed.
+
+### The format
+
+A save is UTF-8 text with these lines, as in the example above.
+
+| Line | What it says |
+|-|-|
+| `nestedclocks save 1` | The version of the format. |
+| `now TIME` | Real time. |
+| `next CLOCK TIMER` | The next ids to be given out. Every id in the save is lower, and neither number is above 2^62. |
+| `CLOCK beneath CLOCK speed SPEED unpaused offset TIME` | A clock and its parent. It reads its offset plus its speed times its parent's reading. With `paused` in place of `unpaused`, it reads just its offset. The real clock, `clock-0`, has no line. |
+| `TIMER on CLOCK at TIME "ITEM"` | A timer, the reading that it waits for, and its item's text as a JSON string. Of timers that are due together, the lowest id comes out first. |
+| `end` | No line break follows it, so a save that has lost even one byte is refused. |
+
+An id is `clock-` or `timer-` and a number. A speed is a number such as `3`, `1/4` or `0.25`. A time is such a number of any length, perhaps negative, and then `s` or `ms`. Clocks and then timers are written in the order of their ids, and may be read in any order. CR LF line breaks, a byte order mark and white space after `end` are accepted.
 
 ## Cost
 
 Setting, canceling or releasing a timer, or changing a clock, takes a heap operation or two for each level of the tree above it, however much is beneath it. Advancing when nothing is due doesn't visit the clocks. In bench/main.stet, setting and releasing a million timers on 10,000 clocks takes a few seconds.
 
 Exact times can get long. If you keep changing speeds *at the instants that timers are due*, each change can add digits to the times after it, and the calls get steadily slower. With a hundred timers that repeat each second and each change a speed, the first minute takes a second to run, and the first two take five. Even two speeds can do it: if a timer in the world starts slow motion and one on the real clock ends it, the first 10,000 releases take half a second, and the first 40,000 take eight. Changes between frames don't compound like that, if the speeds share a denominator such as 100: an hour with a new speed at every frame takes half a second.
+
+A save has a line for each clock and waiting timer, and nothing for those that have gone. In bench/saves.stet, a million timers on 10,000 clocks make 50 MB, and take about a second to save and two to restore. A chain of 5,000 clocks takes a fraction of a second, or about seven seconds if its readings have 90,000 digits. Restoring puts no limit on digits, so a save that's written to have very long times is slow too, and can take memory out of proportion to its size. A fraction with a million digits above and below takes ten seconds to read, and that grows as the square of its length.
 
 ## What's proved
 
@@ -71,23 +137,26 @@ These hold of the `Timeline` calls themselves, for a tree of any depth and any n
 - **No drift.** As time passes, a clock that isn't paused moves by exactly its speed times what its parent moves.
 - **A pause stops everything beneath it.** A clock that's paused, or is anywhere beneath one that is, keeps its reading and releases no timer.
 - **No jump.** No call but `advance` and `release_next` changes any clock's reading. A new clock reads zero.
-- **One tree.** The clocks always form one tree. Pausing, resuming, moving or changing a speed changes just that, of just that clock. `remove_clock` removes just what's at and beneath the clock, and returns the items there in the order they were set.
+- **One tree.** The clocks always form one tree, and a clock's id is never given out again. Pausing, resuming, moving or changing a speed changes just that, of just that clock. `remove_clock` removes just what's at and beneath the clock, and returns the items there in the order they were set.
 - **No timer is lost.** It waits for the reading that it was set for until it's released or canceled, or its clock is removed. Its id is never given out again.
 - **Refusals.** A call is refused just when its clock isn't in the timeline, its time has passed by any amount, or it would change the real clock or move a clock beneath itself. Its `Problem` is a true reason, and it changes nothing.
 - **Answers.** `reading`, `parent`, `speed`, `is_paused`, `is_running`, `time_left` and `next_due` agree with all of that. The real clock has speed 1 and is never paused.
 - **Exact numbers.** `Time.of`, `Time.seconds` and `Speed.of` make exactly the number that they're given, and `add`, `sub`, `times` and `compare` are exact at any size. `to_duration` and `in_units` round as asked, and return none just when the answer doesn't fit or the unit isn't positive.
-- **No hang.** Every call ends.
+- **Any text is safe to restore.** If `restore` returns a timeline, its clocks form one tree, no clock is past one of its timers, and no id in it will be given out again. So all of the above holds of it. That it's the timeline that was saved is only tested.
+- **No hang.** Every call ends, provided that your own writer and reader of items do.
 
 ### Where the proofs stop
 
-- They're about calls that return. The package's own code is proved not to panic, apart from its count of timers, which has room for 2^63, and the check on long fractions that's described below. That Stet's libraries don't panic is only tested.
-- The tree's proofs don't depend on the item type. `Timeline`'s own are made for the item types that the demo and the benchmark use, or for a sample type.
-- They rely on the claims of Stet's own libraries, such as big and idmap. Where long fractions are reduced, it's checked on every call that nothing is left over.
+- They're about calls that return. The package's own code is proved not to panic, apart from its counts of clocks and timers, which each have room for 2^63, and the check on long fractions that's described below. That Stet's libraries don't panic is only tested.
+- The tree's proofs don't depend on the item type. `Timeline`'s own are made for the item types that the demo and the benchmarks use, or for a sample type.
+- They rely on the claims of Stet's own libraries, such as big, idmap and json. Where long fractions are reduced, it's checked on every call that nothing is left over.
 
 ## What's only tested
 
-- That a removed clock's id is never given out again.
+- That a save restores, as a timeline that answers as the original would have and saves as the same text.
+- The reason that a bad save is refused for, and that a negative reading or a count above 2^62 is refused.
+- Writing ids, times and speeds as text, and reading them back.
 - `float_seconds`, and printing a Time or a Speed.
 - That `==` on times and speeds agrees with their values, which needs fractions to be in lowest terms.
 
-Random runs also compare all that a caller can see with a plain model that shares no code with the package (tests/model.tests). The figures under Cost are only measured.
+Random runs also compare all that a caller can see with a plain model that shares no code with the package (tests/model.tests), also across saves and restores. The figures under Cost are only measured.
