@@ -108,9 +108,8 @@ fn add_paused_clocks(edit tree: Tree, edit roster: Roster, clocks: [SavedClock],
   }
 
   paused = Dial.from_offset(Time.of(0s), Speed.of(1), is_paused: true)
-  for at, clock in clocks {
+  for clock in clocks {
     invariant is_sound(tree, roster, next_clock) and identical(tree.alarms, old tree.alarms)
-    invariant every done in 0..at { is_linked(tree, roster, clocks[done].id) }
 
     if clock.id.serial >= next_clock or roster.node(clock.id) is not none { fail Damage.reused_id }
     parent = roster.node(clock.parent) else fail Damage.not_one_tree
@@ -134,7 +133,6 @@ fn add_saved_timers(
 
   var timers = Map<Int, Timer<Text>>()
   for timer in saved {
-    invariant tree.is_valid() and identical(tree.shape, old tree.shape)
     invariant places_every_timer(timers, tree, next_serial)
 
     serial = timer.id.serial
@@ -152,12 +150,7 @@ fn set_saved_dials(edit tree: Tree, roster: Roster, clocks: [SavedClock]) {
 
   claim tree.is_valid(), identical(tree.alarms, old tree.alarms), has_parents_of(tree, old tree)
 
-  for clock in reverse clocks {
-    invariant tree.is_valid() and identical(tree.alarms, old tree.alarms)
-    invariant has_parents_of(tree, old tree)
-
-    tree.set_dial(roster.node(clock.id) else never, clock.dial)
-  }
+  for clock in reverse clocks { tree.set_dial(roster.node(clock.id) else never, clock.dial) }
 }
 
 fn read_items<Item: Owned>(

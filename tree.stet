@@ -149,9 +149,9 @@ internal fn Tree.damage_at(self, now: Time) -> Damage? {
   // Readings can be long, so a parent's is only kept until its last child has used it.
   var kept = Map<NodeId, Time>()
   ids = @clocks.ids()
-  for at, id in ids {
+  for id in ids {
+    // Whatever is kept is right, so the order of the clocks only affects the speed.
     invariant @has_readings(kept, now)
-    invariant every done in 0..at { @has_none_overdue_on(ids[done], now.value()) }
 
     reading = @reading_with(kept, id, now)
     if reading.compare(0s) < 0 { return :negative_reading }

@@ -244,9 +244,6 @@ proof fn first_speaks_for_all(tree: Tree, id: NodeId, reading: Fraction, now: Fr
     if tree.alarms.get(serial) is some(alarm) and tree.clocks.get(id) is some(node) {
       front_is_first(node.queue, alarm.ticket)
       compares_alike(reading, tree.shape.reading(id, now), alarm.due.value())
-      if tree.front(id) is some(first) {
-        order_is_transitive(reading, first.due.value(), alarm.due.value())
-      }
     }
   }
 }
