@@ -2,8 +2,7 @@
 
 ## Open questions
 SPEC.md and the tickets are silent on these. Each has the answer that the package gives today.
-- **May a save claim more ids than any run could have given out?** No. One whose next clock or timer id is above 2^62 is refused as damaged, since the count could otherwise overflow later. That many takes over a century at one a nanosecond. So a save that's edited to the very limit restores and runs, but once it passes the limit its own saves are refused. The alternative is ids of any length, which every program would pay for.
-- **Should restoring limit what a save may cost?** It doesn't, since times stay exact even where that's slow. A save that's written to have very long times can take time and memory out of proportion to its size (README.md, Cost). The alternative is a limit on digits, which would refuse some true saves.
+- **Should a save that holds a restarted timer have a new version?** It doesn't. It's still version 1, with two more words on that timer's line, so programs that never restart write and accept just what they did. An older release of the package refuses such a save as damaged at that line, and never misreads it. The alternative is version 2 for those saves, which an older release would refuse as an unknown version.
 
 ## Rules that always hold
 1. Timers come out in the order of their exact real due times, whichever clocks they're on.
@@ -14,6 +13,8 @@ SPEC.md and the tickets are silent on these. Each has the answer that the packag
 6. The clocks always form one tree, and a call that's refused changes nothing.
 7. A restored timeline answers every later sequence of calls just as the original would have, ids included.
 8. Whatever text I restore, I get either a refusal or a timeline that keeps all of these rules.
+9. A restarted timer comes out once, with its own id and item, at the exact instant that its latest delay ends, unless I cancel it or remove its clock.
+10. Restarting a timer changes no clock, and no other timer's due time.
 
 ## Other rules
 - Clocks don't run backward. A speed is zero or more, and zero holds a clock as a pause does.
@@ -25,6 +26,9 @@ SPEC.md and the tickets are silent on these. Each has the answer that the packag
 - A refused `set_timer` or `set_timer_at` doesn't hand its item back, so an item that can't be copied is gone.
 - Real time can't go back: a negative advance is refused.
 - `remove_clock` returns the items in the order their timers were set.
+- A restarted timer counts as set at the moment of the restart, even if its due time hasn't changed. That holds for ties and for `remove_clock`, and after a save is restored.
+- A restart uses up a timer id, as canceling and setting again would, so it counts toward the limit of 2^62. That id never refers to a timer.
+- A restart with a negative delay is refused, whether or not the timer is waiting. Otherwise, restarting a timer that's no longer waiting changes nothing.
 - The id of a removed clock, or of a timer that's no longer waiting, never refers to another in that timeline, or in one that's restored from a later save of it.
 - A negative speed, or a denominator below 1, is the caller's mistake, and `Speed.of` or `Time.seconds` panics.
 - Saving changes nothing, and works at any moment. A save's size follows what the timeline holds now.
