@@ -334,7 +334,7 @@ pub fn Timeline.set_timer_at(
 
   claim if succeeds { @has_added(old self, result, item) }
   claim if succeeds {
-    @waiting(result) == Waiting { clock, due: reading.as_time() }
+    @waiting(result) == Waiting { clock, due: reading.as_time(), turn: result.serial }
   }
 
   id = @find(clock)
@@ -366,7 +366,7 @@ pub fn Timeline.time_left(self, timer: TimerId) -> Time? {
   }
 
   waiting = try @timers.get(timer.serial)
-  due = @tree.due(proof_only(timer.serial), waiting.clock, waiting.ticket)
+  due = @tree.deadline(proof_only(timer.serial), waiting.clock, waiting.ticket).due
   reading = @tree.reading(waiting.clock, @now)
   spec exact = @tree.shape.reading(waiting.clock, @now.value())
   left = due.sub(reading)
@@ -401,7 +401,9 @@ pub fn Timeline.advance(edit self, elapsed: any AsTime) -> List<Due<Item>> fails
   }
 
   // Each timer comes out once, at its exact time and in order, and the rest are left as they were.
-  claim if succeeds { @has_released(old self, result) and is_in_order(result) }
+  claim if succeeds {
+    @has_released(old self, result) and (old self).is_in_order(result)
+  }
 
   // None comes out early.
   claim if succeeds and result.last() is some(last) {
@@ -419,9 +421,9 @@ pub fn Timeline.advance(edit self, elapsed: any AsTime) -> List<Due<Item>> fails
 
     // The order holds because time stands at the last release, and no timer due then was set
     // sooner.
-    invariant is_in_order(released)
+    invariant (old self).is_in_order(released)
     invariant if released.last() is some(last) {
-      last.real_time == @now and @has_none_before(last.timer)
+      last.real_time == @now and @has_none_before((old self).turn(last.timer))
     }
 
     spec before = self
@@ -529,11 +531,11 @@ fn Timeline.add_timer(edit self, clock: NodeId, take due: Time, take item: Item)
 
   claim identical(@tree.shape, old @tree.shape)
   claim @has_added(old self, result, item),
-    @waiting(result) == Waiting { clock: @clock_at(clock), due }
+    @waiting(result) == Waiting { clock: @clock_at(clock), due, turn: result.serial }
 
   serial = @next_serial
   @next_serial += 1
-  ticket = @tree.add_timer(clock, Deadline { due, serial })
+  ticket = @tree.add_timer(clock, Deadline { due, turn: serial, serial })
   @timers[serial] = Timer { item, clock, ticket }
   TimerId { serial }
 }
@@ -544,7 +546,9 @@ fn Timeline.release(edit self, serial: Int) -> Due<Item> {
 
   claim identical(@tree.shape, old @tree.shape)
   claim @has_dropped(old self, result.timer), (old self).holds(result.timer, result.item)
-  claim (old self).waiting(result.timer) == Waiting { clock: result.clock, due: result.reading }
+  claim (old self).waiting(result.timer) is some(was)
+    and was.clock == result.clock
+    and was.due == result.reading
   claim (old @tree).alarms.get(serial)?.clock == @roster.node(result.clock)
   claim result.timer.serial == serial and result.real_time == @now
   claim @timers.size < old @timers.size

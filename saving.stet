@@ -38,7 +38,7 @@ fn Timeline.snapshot<Item: Owned, E>(self, write_item: fn(Item) -> Text fails E)
     timers.push(SavedTimer {
       id: TimerId { serial },
       clock: @id_of(timer.clock),
-      due: @tree.due(proof_only(serial), timer.clock, timer.ticket),
+      due: @tree.deadline(proof_only(serial), timer.clock, timer.ticket).due,
       item: write_item(timer.item),
     })
   }
@@ -138,7 +138,7 @@ fn add_saved_timers(
     serial = timer.id.serial
     if serial >= next_serial or timers.has(serial) { fail Damage.reused_id }
     clock = roster.node(timer.clock) else fail Damage.timer_without_clock
-    ticket = tree.add_timer(clock, Deadline { due: timer.due, serial })
+    ticket = tree.add_timer(clock, Deadline { due: timer.due, turn: serial, serial })
     timers[serial] = Timer { item: timer.item, clock, ticket }
   }
 

@@ -89,13 +89,23 @@ spec fn Timeline.is_pruned(self, before: Timeline<Item>, top: ClockId) -> Bool {
   }
 }
 
-// A timer's clock, and the reading that it's set for.
-spec data Waiting { clock: ClockId, due: Time }
+// A timer's clock, the reading that it's set for, and its place in the order that timers were set.
+spec data Waiting { clock: ClockId, due: Time, turn: Int }
 
 // Returns none if the timer isn't waiting.
 spec fn Timeline.waiting(self, timer: TimerId) -> Waiting? {
   alarm = try @tree.alarms.get(timer.serial)
-  Waiting { clock: @clock_at(alarm.clock), due: alarm.due }
+  Waiting { clock: @clock_at(alarm.clock), due: alarm.due, turn: alarm.turn }
+}
+
+// This only means something if the timer is waiting.
+spec fn Timeline.turn(self, timer: TimerId) -> Int { @tree.turn(timer.serial) }
+
+// Whether a timer counts as set after every other that's waiting.
+spec fn Timeline.is_set_last(self, timer: TimerId) -> Bool {
+  every other: TimerId {
+    other == timer or @waiting(other) is none or @turn(other) < @turn(timer)
+  }
 }
 
 spec fn Timeline.holds(self, timer: TimerId, item: Item) -> Bool {
@@ -116,6 +126,7 @@ spec fn Timeline.has_timers_of(self, before: Timeline<Item>) -> Bool {
 spec fn Timeline.has_added(self, before: Timeline<Item>, timer: TimerId, item: Item) -> Bool {
   timer.serial == before.next_serial
     and @holds(timer, item)
+    and @is_set_last(timer)
     and every other: TimerId { other == timer or @keeps(before, other) }
 }
 
@@ -130,7 +141,7 @@ spec fn Timeline.lists_items_within(self, clock: ClockId, serials: [Int], items:
     and (every serial: Int {
       serials.has(serial) == @tree.has_timer_within(serial, @node(clock))
     })
-    and (every at in 1..serials.size { serials[at - 1] < serials[at] })
+    and @tree.are_in_turn(serials)
     and every at, serial in serials { @holds(TimerId { serial }, items[at]) }
 }
 
@@ -147,7 +158,7 @@ spec fn Timeline.has_stepped(
       and @now == due.real_time
       and not until.value().is_below(@now.value())
       and @has_dropped(before, due.timer)
-      and @has_none_before(due.timer)
+      and @has_none_before(before.turn(due.timer))
   } else {
     @now == until and @has_timers_of(before) and @tree.has_none_due(@now.value())
   }
@@ -156,18 +167,18 @@ spec fn Timeline.has_stepped(
 // Whether `due` is a timer that's waiting here, on a clock that no pause holds, and has the exact
 // real time at which that clock gets to it.
 spec fn Timeline.was_due(self, due: Due<Item>) -> Bool {
-  @waiting(due.timer) == Waiting { clock: due.clock, due: due.reading }
+  @waiting(due.timer) == Waiting { clock: due.clock, due: due.reading, turn: @turn(due.timer) }
     and @holds(due.timer, due.item)
     and @tree.is_due_at(due.timer.serial, due.real_time.value())
     and not @is_held(due.clock)
 }
 
-// Whether every timer that's due now was set after this one.
-spec fn Timeline.has_none_before(self, timer: TimerId) -> Bool {
+// Whether every timer that's due now has a later turn than this.
+spec fn Timeline.has_none_before(self, turn: Int) -> Bool {
   every other: TimerId {
     if @tree.alarms.get(other.serial) is some(alarm) and @tree.shape.is_running(alarm.clock) {
       @tree.shape.reading(alarm.clock, @now.value()).is_below(alarm.due.value())
-        or timer.serial < other.serial
+        or turn < alarm.turn
     }
   }
 }
@@ -183,14 +194,15 @@ spec fn Timeline.has_released(self, before: Timeline<Item>, released: [Due<Item>
     }
 }
 
-spec fn is_in_order<Item: Owned>(released: [Due<Item>]) -> Bool {
-  every at in 1..released.size { released[at - 1].is_before(released[at]) }
+// Whether timers that were released from this timeline came out in order.
+spec fn Timeline.is_in_order(self, released: [Due<Item>]) -> Bool {
+  every at in 1..released.size { @comes_before(released[at - 1], released[at]) }
 }
 
 // Timers go by their real times, and then in the order they were set.
-spec fn Due.is_before(self, other: Due<Item>) -> Bool {
-  @real_time.value().is_below(other.real_time.value())
-    or (@real_time.value().equals(other.real_time.value()) and @timer.serial < other.timer.serial)
+spec fn Timeline.comes_before(self, a: Due<Item>, b: Due<Item>) -> Bool {
+  a.real_time.value().is_below(b.real_time.value())
+    or (a.real_time.value().equals(b.real_time.value()) and @turn(a.timer) < @turn(b.timer))
 }
 
 // Whether real time, and every clock that's in both, reads what it did in `before`.

@@ -22,8 +22,9 @@ pub type Node { dial: Dial, queue: Queue = Queue(), ticket: Ticket? = none }
 
 pub type NodeId = Id<Node>
 
-// Where a timer waits, and the reading that it waits for.
-pub data Alarm { clock: NodeId, ticket: Ticket, due: Time }
+// Where a timer waits, the reading that it waits for, and its turn among timers that are due
+// together.
+pub data Alarm { clock: NodeId, ticket: Ticket, due: Time, turn: Int }
 
 // The root reads real time. The claims are about `shape` and `alarms`, and `is_valid` ties those to
 // the rest.
@@ -127,16 +128,21 @@ internal fn Tree.first(self) -> read Deadline? {
   @clocks.at(@root).queue.first()
 }
 
-// Returns when a timer is due on its own clock.
-internal fn Tree.due(self, serial: ProofOnly<Int>, clock: NodeId, ticket: Ticket) -> read Time {
+// Returns a timer's deadline on its own clock.
+internal fn Tree.deadline(
+  self,
+  serial: ProofOnly<Int>,
+  clock: NodeId,
+  ticket: Ticket,
+) -> read Deadline {
   proved require @is_valid()
   proved require @alarms.get(serial) is some(alarm)
     and alarm.clock == clock
     and alarm.ticket == ticket
 
-  claim @alarms.get(serial)?.due == result
+  claim @alarms.get(serial)?.due == result.due
 
-  @clocks.at(clock).queue.get(ticket).due
+  @clocks.at(clock).queue.get(ticket)
 }
 
 // Says if any clock reads less than zero, or is past one of its timers, at the real time `now`.
@@ -240,7 +246,7 @@ internal fn Tree.move(edit self, id: NodeId, parent: NodeId, take dial: Dial) {
   @update_above(id)
 }
 
-// Removes a clock and all that's beneath it. Returns those clocks, and their timers in order.
+// Removes a clock and all that's beneath it. Returns those clocks, and their timers by turn.
 internal fn Tree.remove(edit self, top: NodeId) -> (List<NodeId>, List<Int>) {
   proved require @is_valid(), @shape.link(top) is not none
 
@@ -254,7 +260,7 @@ internal fn Tree.remove(edit self, top: NodeId) -> (List<NodeId>, List<Int>) {
     @alarms.get(serial) == if result.1.has(serial) { none } else { (old @alarms).get(serial) }
   }
 
-  claim every at in 1..result.1.size { result.1[at - 1] < result.1[at] }
+  claim (old self).are_in_turn(result.1)
 
   proof queues_stay_within(self, top)
   parent = @withdraw(top)
@@ -262,10 +268,10 @@ internal fn Tree.remove(edit self, top: NodeId) -> (List<NodeId>, List<Int>) {
   @update_above(parent)
 
   // The first timer beneath a clock is in its parent's queue too.
-  var serials = queued
-  serials.sort()
-  serials.dedup()
-  (removed, serials)
+  var timers = queued
+  timers.sort()
+  timers.dedup()
+  (removed, timers.map(((_, serial)) => serial))
 }
 
 internal fn Tree.add_timer(edit self, clock: NodeId, take deadline: Deadline) -> Ticket {
@@ -276,11 +282,14 @@ internal fn Tree.add_timer(edit self, clock: NodeId, take deadline: Deadline) ->
     clock,
     ticket: result,
     due: deadline.due,
+    turn: deadline.turn,
   }))
 
   spec added = deadline
   ticket = @clocks.at(clock).queue.add(deadline)
-  @alarms = proof_only(@alarms.with_entry(added.serial, Alarm { clock, ticket, due: added.due }))
+  @alarms = proof_only(
+    @alarms.with_entry(added.serial, Alarm { clock, ticket, due: added.due, turn: added.turn })
+  )
   @senders = proof_only(@senders.without((clock, ticket)))
   @update_above(clock)
   ticket
@@ -325,8 +334,9 @@ fn Tree.withdraw(edit self, id: NodeId) -> NodeId {
   parent
 }
 
-// Drops a clock and all that's beneath it. Returns them, and the serial numbers in their queues.
-fn Tree.prune(edit self, top: NodeId) -> (List<NodeId>, List<Int>) {
+// Drops a clock and all that's beneath it. Returns them, and the turn and serial number of each
+// deadline in their queues.
+fn Tree.prune(edit self, top: NodeId) -> (List<NodeId>, List<(Int, Int)>) {
   proved require @is_consistent(), @shape.link(top) is not none
   proved require @ticket(top) is none, @queues_are_within(top)
 
@@ -336,16 +346,17 @@ fn Tree.prune(edit self, top: NodeId) -> (List<NodeId>, List<Int>) {
   }
 
   claim every id: NodeId { result.0.has(id) == (old @shape).is_within(id, top) }
+  claim every timer in result.1 { (old self).has_turn_within(timer.0, timer.1, top) }
   claim every serial: Int {
-    result.1.has(serial) == (old self).has_timer_within(serial, top)
-  }
-
-  claim every serial: Int {
-    @alarms.get(serial) == if result.1.has(serial) { none } else { (old @alarms).get(serial) }
+    if (old @alarms).get(serial) is some(alarm) and (old @shape).is_within(alarm.clock, top) {
+      result.1.has((alarm.turn, serial)) and @alarms.get(serial) is none
+    } else {
+      @alarms.get(serial) == (old @alarms).get(serial)
+    }
   }
 
   _ = @children.remove_member(top)
-  var doomed: List<NodeId> = [top], removed = List<NodeId>(), serials = List<Int>()
+  var doomed: List<NodeId> = [top], removed = List<NodeId>(), timers = List<(Int, Int)>()
   while doomed.pop() is some(id) {
     // A clock beneath `top` is gone, is doomed or still hangs from its parent. No other is touched.
     invariant every other in doomed { @shape.is_within(other, top) }
@@ -379,21 +390,26 @@ fn Tree.prune(edit self, top: NodeId) -> (List<NodeId>, List<Int>) {
       removed.has(other) == (@shape.is_within(other, top) and not @clocks.has(other))
     }
 
-    invariant every serial in serials { (old self).has_timer_within(serial, top) }
+    invariant every timer in timers { (old self).has_turn_within(timer.0, timer.1, top) }
     invariant every serial: Int {
-      if @alarms.get(serial) is some(alarm) and not @clocks.has(alarm.clock) { serials.has(serial) }
+      if @alarms.get(serial) is some(alarm) and not @clocks.has(alarm.clock) {
+        timers.has((alarm.turn, serial))
+      }
     }
 
     doomed.append(@children.remove_owner(id))
     node = @clocks.remove(id) else never
     removed.push(id)
-    spec listed = serials
+    spec listed = timers
     for at, entry in node.queue.entries {
-      invariant every serial in listed { serials.has(serial) }
-      invariant every done in 0..at { serials.has(node.queue.entries[done].deadline.serial) }
+      invariant every timer in listed { timers.has(timer) }
+      invariant every done in 0..at {
+        deadline = node.queue.entries[done].deadline
+        timers.has((deadline.turn, deadline.serial))
+      }
 
       prove (old self).held(id, entry.ticket) == entry.deadline
-      serials.push(entry.deadline.serial)
+      timers.push((entry.deadline.turn, entry.deadline.serial))
     }
   }
 
@@ -405,7 +421,7 @@ fn Tree.prune(edit self, top: NodeId) -> (List<NodeId>, List<Int>) {
 
   @alarms = proof_only(@alarms.filter((_, alarm) => not @shape.is_within(alarm.clock, top)))
   @shape = proof_only(@shape.without(top))
-  (removed, serials)
+  (removed, timers)
 }
 
 // Brings the queues above a clock up to date, after a change to its dial or its queue.
@@ -470,7 +486,7 @@ fn Node.deadline_for_parent(self) -> Deadline? {
   claim stands_for(result, @queue.front(), @dial)
 
   first = try @queue.first()
-  Deadline { due: try @dial.parent_at(first.due), serial: first.serial }
+  Deadline { due: try @dial.parent_at(first.due), turn: first.turn, serial: first.serial }
 }
 
 // Lists a clock and the clocks above it, leaving out the root.

@@ -2,15 +2,16 @@
 
 import ./units { Time }
 
-// A timer, by its serial number, and when it's due on the clock that owns the queue.
-pub data Deadline { due: Time, serial: Int }
+// A timer, by its serial number, and when it's due on the clock that owns the queue. `turn` is its
+// place in the order that the timers were set.
+pub data Deadline { due: Time, turn: Int, serial: Int }
 
 // Of two timers that are due together, the one that was set first comes first.
 fn Deadline.is_before(self, other: Deadline) -> Bool {
   claim result == precedes(self, other)
 
   order = @due.compare(other.due)
-  order < 0 or (order == 0 and @serial < other.serial)
+  order < 0 or (order == 0 and @turn < other.turn)
 }
 
 // Refers to a deadline until it's removed. The number is then given out again.
@@ -158,8 +159,7 @@ fn exchange(edit entries: [Entry], edit positions: [Size], a: Size, b: Size) {
 // The claims above are written in terms of these definitions, which are never compiled.
 
 spec fn precedes(a: Deadline, b: Deadline) -> Bool {
-  a.due.value().is_below(b.due.value())
-    or (a.due.value().equals(b.due.value()) and a.serial < b.serial)
+  a.due.value().is_below(b.due.value()) or (a.due.value().equals(b.due.value()) and a.turn < b.turn)
 }
 
 // The deadline that a ticket refers to, if it's in use.

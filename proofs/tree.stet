@@ -27,7 +27,7 @@ spec fn Tree.is_linked(self) -> Bool {
 spec fn Tree.holds_every_timer(self) -> Bool {
   every serial: Int {
     if @alarms.get(serial) is some(alarm) {
-      @held(alarm.clock, alarm.ticket) == Deadline { due: alarm.due, serial }
+      @held(alarm.clock, alarm.ticket) == Deadline { due: alarm.due, turn: alarm.turn, serial }
         and @senders.get((alarm.clock, alarm.ticket)) is none
     }
   }
@@ -52,7 +52,8 @@ spec fn Tree.holds_nothing_else(self) -> Bool {
         if @senders.get((id, ticket)) is some(child) {
           @shape.link(child)?.parent == id and @ticket(child) == ticket
         } else {
-          @alarms.get(deadline.serial) == Alarm { clock: id, ticket, due: deadline.due }
+          @alarms.get(deadline.serial)
+            == Alarm { clock: id, ticket, due: deadline.due, turn: deadline.turn }
         }
       }
     }
@@ -73,6 +74,7 @@ spec fn stands_for(sent: Deadline?, first: Deadline?, dial: Dial) -> Bool {
   if first is some(own) and dial.rate().top > 0 {
     sent is some(deadline)
       and deadline.serial == own.serial
+      and deadline.turn == own.turn
       and dial.shows(deadline.due.value()).equals(own.due.value())
   } else {
     sent is none
@@ -98,6 +100,19 @@ pub spec fn Tree.has_timer_within(self, serial: Int, top: NodeId) -> Bool {
   @alarms.get(serial) is some(alarm) and @shape.is_within(alarm.clock, top)
 }
 
+// The same, and it has this turn.
+spec fn Tree.has_turn_within(self, turn: Int, serial: Int, top: NodeId) -> Bool {
+  @has_timer_within(serial, top) and @turn(serial) == turn
+}
+
+// This only means something if the timer is waiting.
+pub spec fn Tree.turn(self, serial: Int) -> Int { @alarms.get(serial)?.turn else 0 }
+
+// Whether each of these timers has a later turn than the one before it.
+pub spec fn Tree.are_in_turn(self, serials: [Int]) -> Bool {
+  every at in 1..serials.size { @turn(serials[at - 1]) < @turn(serials[at]) }
+}
+
 // Whether this timer is waiting on a clock that's running.
 pub spec fn Tree.is_coming(self, serial: Int) -> Bool {
   @alarms.get(serial) is some(alarm) and @shape.is_running(alarm.clock)
@@ -115,9 +130,9 @@ pub spec fn Tree.is_no_sooner_than(self, serial: Int, first: Deadline) -> Bool {
   @alarms.get(serial) is some(alarm)
     and is_no_later(
       @shape.reading(alarm.clock, first.due.value()),
-      first.serial,
+      first.turn,
       alarm.due.value(),
-      serial,
+      alarm.turn,
     )
 }
 
@@ -157,9 +172,9 @@ pub spec fn Tree.has_none_due(self, now: Fraction) -> Bool {
   }
 }
 
-// Compares two times, and then the serial numbers of their timers.
-spec fn is_no_later(time: Fraction, serial: Int, other: Fraction, other_serial: Int) -> Bool {
-  time.is_below(other) or (time.equals(other) and serial <= other_serial)
+// Compares two times, and then the turns of their timers.
+spec fn is_no_later(time: Fraction, turn: Int, other: Fraction, other_turn: Int) -> Bool {
+  time.is_below(other) or (time.equals(other) and turn <= other_turn)
 }
 
 // Whether the queues at and beneath `top` only name timers that are there.
@@ -167,7 +182,7 @@ spec fn Tree.queues_are_within(self, top: NodeId) -> Bool {
   every id: NodeId {
     every ticket: Ticket {
       if @shape.is_within(id, top) and @held(id, ticket) is some(deadline) {
-        @has_timer_within(deadline.serial, top)
+        @has_turn_within(deadline.turn, deadline.serial, top)
       }
     }
   }
@@ -341,9 +356,9 @@ proof fn root_is_no_later(tree: Tree, id: NodeId, ticket: Ticket) {
     tree.front(tree.root) is some(first)
       and is_no_later(
         tree.shape.reading(id, first.due.value()),
-        first.serial,
+        first.turn,
         deadline.due.value(),
-        deadline.serial,
+        deadline.turn,
       )
   }
 
@@ -373,7 +388,7 @@ proof fn queues_stay_within(tree: Tree, top: NodeId) {
   prove every id: NodeId {
     every ticket: Ticket {
       if tree.shape.is_within(id, top) and tree.held(id, ticket) is some(deadline) {
-        tree.has_timer_within(deadline.serial, top)
+        tree.has_turn_within(deadline.turn, deadline.serial, top)
       }
     }
   } by {
@@ -386,7 +401,7 @@ proof fn stays_within(tree: Tree, top: NodeId, id: NodeId, ticket: Ticket) {
   decreases tree.shape.highest_rank() - tree.shape.rank(id)
 
   claim if tree.shape.is_within(id, top) and tree.held(id, ticket) is some(deadline) {
-    tree.has_timer_within(deadline.serial, top)
+    tree.has_turn_within(deadline.turn, deadline.serial, top)
   }
 
   if tree.held(id, ticket) is not none and tree.senders.get((id, ticket)) is some(child) {
