@@ -35,10 +35,12 @@ fn Timeline.snapshot<Item: Owned, E>(self, write_item: fn(Item) -> Text fails E)
   serials.sort()
   for serial in serials {
     timer = @timers[serial]
+    deadline = @tree.deadline(proof_only(serial), timer.clock, timer.ticket)
     timers.push(SavedTimer {
       id: TimerId { serial },
       clock: @id_of(timer.clock),
-      due: @tree.deadline(proof_only(serial), timer.clock, timer.ticket).due,
+      due: deadline.due,
+      turn: deadline.turn,
       item: write_item(timer.item),
     })
   }
@@ -131,14 +133,21 @@ fn add_saved_timers(
   claim tree.is_valid(), identical(tree.shape, old tree.shape)
   claim if succeeds { places_every_timer(result, tree, next_serial) }
 
-  var timers = Map<Int, Timer<Text>>()
+  // Ids and turns come from one count. A turn that isn't its own timer's id was used up by a
+  // restart, so no other timer has that number as its id or its turn.
+  var timers = Map<Int, Timer<Text>>(), restarts = Set<Int>()
   for timer in saved {
     invariant places_every_timer(timers, tree, next_serial)
 
-    serial = timer.id.serial
-    if serial >= next_serial or timers.has(serial) { fail Damage.reused_id }
+    (serial, turn) = (timer.id.serial, timer.turn)
+    if serial >= next_serial or timers.has(serial) or restarts.has(serial) { fail Damage.reused_id }
+    if turn != serial {
+      if turn >= next_serial or timers.has(turn) or restarts.has(turn) { fail Damage.reused_id }
+      restarts.add(turn)
+    }
+
     clock = roster.node(timer.clock) else fail Damage.timer_without_clock
-    ticket = tree.add_timer(clock, Deadline { due: timer.due, turn: serial, serial })
+    ticket = tree.add_timer(clock, Deadline { due: timer.due, turn, serial })
     timers[serial] = Timer { item: timer.item, clock, ticket }
   }
 

@@ -13,7 +13,7 @@ const version = "1"
 // from every speed above it.
 internal data SavedClock { id: ClockId, parent: ClockId, dial: Dial }
 
-internal data SavedTimer { id: TimerId, clock: ClockId, due: Time, item: Text }
+internal data SavedTimer { id: TimerId, clock: ClockId, due: Time, turn: Int, item: Text }
 
 // `clocks` leaves out the real clock.
 internal data Snapshot {
@@ -31,8 +31,10 @@ internal fn Snapshot.write(self) -> Text {
     text.add("{id} beneath {parent} speed {dial.speed} {pause} offset {dial.offset_time()}\n")
   }
 
-  for SavedTimer { id, clock, due, item } in @timers {
-    text.add("{id} on {clock} at {due} {json.quote(item)}\n")
+  for SavedTimer { id, clock, due, turn, item } in @timers {
+    text.add("{id} on {clock} at {due} ")
+    if turn != id.serial { text.add("turn {turn} ") }
+    text.add("{json.quote(item)}\n")
   }
 
   // No line break follows, so that a save which has lost even one byte has lost its end.
@@ -90,11 +92,20 @@ fn read_clock(line: Str) -> SavedClock? {
 
 fn read_timer(line: Str) -> SavedTimer? {
   (before_item, _) = line.cut('"')
-  [id, "on", clock, "at", due] = before_item.words().list() else return none
+  words = before_item.words().list()
+  [id, "on", clock, "at", due, ..] = words else return none
+  timer = try TimerId.read(id)
+  turn = match words[5..] {
+    [] => timer.serial
+    ["turn", number] => try Int.of(try number.to_u64())
+    else => return none
+  }
+
   SavedTimer {
-    id: try TimerId.read(id),
+    id: timer,
     clock: try ClockId.read(clock),
     due: try Time.read(due),
+    turn,
     item: try json.try_decode<Text>(try line.strip_prefix(before_item)),
   }
 }

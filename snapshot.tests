@@ -14,6 +14,12 @@ test "a snapshot is written as the text that it was read from" {
   expect snapshot.write() == sample
 }
 
+test "a timer's turn is written only if it isn't the number in its id" {
+  with_turn = sample.replace("at 1s", "at 1s turn 6")
+  expect Snapshot.read(sample).timers[0].turn == 5 and Snapshot.read(with_turn).timers[0].turn == 6
+  expect Snapshot.read(with_turn).write() == with_turn
+}
+
 test "any item is read back" (item: Text) {
   var snapshot = Snapshot.read(sample)
   snapshot.timers[0].item = item
@@ -65,6 +71,11 @@ test "a line that can't be read is named" {
     (" paused", " asleep", 4),
     ("-1.5s", "-1.5", 5),
     ("on clock-1", "on timer-1", 6),
+    ("at 1s", "at 1s turn", 6),
+    ("at 1s", "at 1s turn -1", 6),
+    ("at 1s", "at 1s turn 9223372036854775808", 6),
+    ("at 1s", "at 1s turn 6 6", 6),
+    ("at 1s", "at 1s place 6", 6),
     ("end\"\n", "end\n", 6),
     ("end\"\n", "end\" \"more\"\n", 6),
     ("\\nend", "\\q", 6),

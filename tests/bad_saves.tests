@@ -69,6 +69,36 @@ test "ties go by id, whatever the order of the lines" {
   expect run(edit timeline, 3s) == "explosion@4s dodge@4s"
 }
 
+// Two timers that are due together, with these words before their items.
+fn tied(first: Str, second: Str) -> Text {
+  """
+    nestedclocks save 1
+    now 0s
+    next clock-1 timer-4
+    timer-0 on clock-0 at 1s {first}"a"
+    timer-1 on clock-0 at 1s {second}"b"
+    end
+    """
+}
+
+test "a timer that has a turn goes by that, and saves it again" {
+  (save, expected) = each(
+    (tied("turn 2 ", ""), "b@1s a@1s new@1s"),
+    (tied("turn 3 ", "turn 2 "), "b@1s a@1s new@1s"),
+    (tied("turn 2 ", "turn 3 "), "a@1s b@1s new@1s"),
+  )
+  var timeline = restored(save)
+  expect saved(timeline) == save
+  _ = timeline.set_timer(timeline.real_clock, 1s, "new")
+  expect run(edit timeline, 1s) == expected
+}
+
+test "a turn can't be another timer's turn or id, or a number that's yet to be given out" {
+  save =
+    each(tied("turn 2 ", "turn 2 "), tied("turn 1 ", ""), tied("", "turn 0 "), tied("turn 4 ", ""))
+  expect restored(save) fails :damaged(:reused_id)
+}
+
 test "the highest counts that are accepted leave room for more ids" {
   most = 1 << 62
   var timeline = restored(edited("clock-3 timer-2", "clock-{most} timer-{most}"))
