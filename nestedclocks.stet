@@ -76,6 +76,8 @@ pub type Timeline<Item: Owned> {
   next_clock: Int = 1,
   // The timers that are waiting, by serial number. A number is never used twice.
   timers: Map<Int, Timer<Item>> = Map(),
+  // The next turn in the order that timers are set or restarted. A new timer's turn is also its
+  // serial number.
   next_serial: Int = 0,
 }
   // The clocks form one tree, with the real clock at its top.
@@ -100,10 +102,11 @@ pub type Timeline<Item: Owned> {
   }
   // Only these calls add or remove a clock's id.
   claim every pub method except [add_clock, remove_clock] { identical(@roster, old @roster) }
-  // Only these calls add or remove a timer.
+  // Only these calls add, change or remove a timer.
   claim every pub method except [
     set_timer,
     set_timer_at,
+    restart,
     cancel,
     remove_clock,
     advance,
@@ -341,6 +344,31 @@ pub fn Timeline.set_timer_at(
   (present, due) = (@tree.reading(id, @now), reading.as_time())
   if present.compare(due) > 0 { fail Problem.in_the_past }
   @add_timer(id, due, item)
+}
+
+// Makes a timer wait until `delay` has passed on its own clock, counted from now. It keeps its id
+// and its item, and counts as set now. Returns false, and changes nothing, if it's no longer
+// waiting.
+pub fn Timeline.restart(edit self, timer: TimerId, delay: any AsTime) -> Bool fails Problem {
+  claim if delay.as_time().value().top >= 0 { succeeds } else { fails :in_the_past }
+  claim if succeeds { result == ((old self).waiting(timer) is not none) }
+  claim if succeeds {
+    if result {
+      @has_restarted(old self, timer, delay.as_time())
+    } else {
+      identical(self, old self)
+    }
+  }
+
+  length = delay.as_time()
+  if length.compare(0s) < 0 { fail Problem.in_the_past }
+  waiting = @timers.get(timer.serial) else return false
+  (clock, ticket) = (waiting.clock, waiting.ticket)
+  due = @tree.reading(clock, @now).add(length)
+  turn = @next_serial
+  @next_serial += 1
+  @tree.change_timer(clock, ticket, Deadline { due, turn, serial: timer.serial })
+  true
 }
 
 // Cancels a timer and returns its item, or returns none if it's no longer waiting.

@@ -130,6 +130,18 @@ spec fn Timeline.has_added(self, before: Timeline<Item>, timer: TimerId, item: I
     and every other: TimerId { other == timer or @keeps(before, other) }
 }
 
+// Whether the timers are those of `before`, except that this one was last to be set, and has
+// `delay` left on the same clock.
+spec fn Timeline.has_restarted(self, before: Timeline<Item>, timer: TimerId, delay: Time) -> Bool {
+  before.waiting(timer) is some(was)
+    and @waiting(timer) is some(set)
+    and set.clock == was.clock
+    and set.due.value().equals(@reads(set.clock).plus(delay.value()))
+    and @is_set_last(timer)
+    and identical(@timers, before.timers)
+    and every other: TimerId { other == timer or @keeps(before, other) }
+}
+
 // Whether the timers are those of `before`, without this one.
 spec fn Timeline.has_dropped(self, before: Timeline<Item>, timer: TimerId) -> Bool {
   @waiting(timer) is none and every other: TimerId { other == timer or @keeps(before, other) }

@@ -295,6 +295,23 @@ internal fn Tree.add_timer(edit self, clock: NodeId, take deadline: Deadline) ->
   ticket
 }
 
+// Gives a waiting timer a new deadline on the same clock.
+internal fn Tree.change_timer(edit self, clock: NodeId, ticket: Ticket, take deadline: Deadline) {
+  proved require @is_valid()
+  proved require @alarms.get(deadline.serial) is some(alarm)
+    and alarm.clock == clock
+    and alarm.ticket == ticket
+
+  spec changed = Alarm { clock, ticket, due: (old deadline).due, turn: (old deadline).turn }
+
+  claim @is_valid(), identical(@shape, old @shape)
+  claim identical(@alarms, (old @alarms).with_entry(deadline.serial, changed))
+
+  @alarms = proof_only(@alarms.with_entry(deadline.serial, changed))
+  @clocks.at(clock).queue.change(ticket, deadline)
+  @update_above(clock)
+}
+
 // Returns the reading that it was set for.
 internal fn Tree.remove_timer(
   edit self,

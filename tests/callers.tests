@@ -12,6 +12,7 @@ test "an item needn't be one that can be copied" {
   second = timeline.set_timer(clock, 2s, Voucher { worth: 2 })
   _ = timeline.set_timer(clock, 3s, Voucher { worth: 3 })
   expect timeline.advance(1s).map(due => due.item.worth) == [1]
+  expect timeline.restart(second, 5s)
   expect timeline.cancel(second)?.worth == 2
   expect timeline.remove_clock(clock).map(voucher => voucher.worth) == [3]
 }
