@@ -13,6 +13,7 @@ type Action =
   | remove_clock
   | set_timer
   | set_timer_at
+  | restart
   | cancel
   | advance
   | release_next
@@ -39,7 +40,7 @@ fn is_same(time: Time?, seconds: Fraction?) -> Bool {
 fn Model.refusal(self, step: Step) -> Problem? {
   clock = step.pick % @clocks.size
   other = step.other % @clocks.size
-  if step.action is :cancel | :advance | :release_next { return none }
+  if step.action is :restart | :cancel | :advance | :release_next { return none }
   if @clocks[clock].is_removed { return :no_such_clock }
   match step.action {
     :add_clock | :set_timer => none
@@ -93,6 +94,10 @@ fn Pair.apply(edit self, step: Step) {
       item = @timers.size
       @timers.push(@timeline.set_timer_at(id, time, item))
       @model.timers.push(ModelTimer { item, clock, due: amount })
+    }
+    :restart => if not @timers.is_empty() {
+      item = step.pick % @timers.size
+      expect @timeline.restart(@timers[item], time) == @model.restart(item, amount)
     }
     :cancel => if not @timers.is_empty() {
       item = step.pick % @timers.size
@@ -241,6 +246,32 @@ test "a restored timeline goes on as the original does, with numbers of any size
 test "a restored timeline goes on as the original does through long, busy runs" {
   var rng = random.new(each(0..10))
   play_with_restores(busy_steps(edit rng, 150), each(1, 17))
+}
+
+// The runs above seldom pick a timer that's still waiting. These set many on a few clocks, restart
+// them with delays that often tie, and then see the order that they come back in.
+fn restarting_steps(edit rng: random.Rng) -> List<Step> {
+  phases: List<(Int, List<Action>)> = [
+    (4, [:add_clock]),
+    (20, [:set_timer]),
+    (40, [:restart, :restart, :restart, :restart, :set_timer, :set_parent, :pause, :resume]),
+    (30, [:restart, :restart, :release_next, :release_next, :resume]),
+    (6, [:remove_clock, :advance]),
+  ]
+  phases.flat_map(((count, actions)) => List.filled_by(count, _ => Step {
+    action: actions[rng.below(actions.size)],
+    pick: u8(rng.below(256)),
+    other: u8(rng.below(256)),
+    top: rng.below(4),
+    bottom: 1,
+  }))
+}
+
+test "restarted timers agree with the model, also across saves" {
+  var rng = random.new(each(0..20))
+  steps = restarting_steps(edit rng)
+  play(steps)
+  play_with_restores(steps, 7)
 }
 
 // Makes up a model that no calls led to, in which any clock may be any other's parent. It may have

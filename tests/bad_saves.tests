@@ -130,7 +130,9 @@ type Replacement = word(u8) | text(Text) | digits(u64)
 test "whatever is edited, a save is refused or gives a timeline that runs in order and saves again" (
   edits: List<Edit>,
 ) {
-  original = saved(slow_motion())
+  var start = slow_motion()
+  expect start.restart(start.set_timer(start.real_clock, 1s, "watchdog"), 3s)
+  original = saved(start)
   words = original.words().list()
   var lines = original.lines().map(line => line.words().map(word => "{word}"))
   for Edit { line, word, by } in edits {

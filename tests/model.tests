@@ -136,6 +136,14 @@ pub fn Model.written(self) -> Text {
   text + "end"
 }
 
+// Cancels the timer that holds this item, and sets it again. Returns false if it isn't waiting.
+pub fn Model.restart(edit self, item: Int, delay: Fraction) -> Bool {
+  at = @timers.find_where(timer => timer.item == item) else return false
+  clock = @timers.remove(at).clock
+  @timers.push(ModelTimer { item, clock, due: @clocks[clock].reading.plus(delay) })
+  true
+}
+
 pub fn Model.remove_clock(edit self, top: Int) -> List<Int> {
   for clock in 0..@clocks.size {
     if @is_at_or_beneath(clock, top) { @clocks[clock].is_removed = true }
