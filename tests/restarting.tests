@@ -1,4 +1,4 @@
-// Restarting a timer.
+// Restarting a timer. test/large_restarts.py has the watchdog that's restarted a million times.
 
 import nestedclocks { Speed, Time, TimerId, Timeline }
 import ./helpers { restored, run, saved }
