@@ -86,6 +86,8 @@ pub type Timeline<Item: Owned> {
   claim names_every_clock(@roster, @tree, @next_clock)
   // The tree has just the timers that are waiting.
   claim places_every_timer(@timers, @tree, @next_serial)
+  // Of any two timers, one was set first, and both come before any that's set from now on.
+  claim gives_every_turn(@tree, @next_serial)
   // No clock ever gets past a timer that's still waiting.
   claim @tree.has_none_overdue(@now.value())
   // Real time never goes back.
@@ -364,7 +366,10 @@ pub fn Timeline.restart(edit self, timer: TimerId, delay: any AsTime) -> Bool fa
   if length.compare(0s) < 0 { fail Problem.in_the_past }
   waiting = @timers.get(timer.serial) else return false
   (clock, ticket) = (waiting.clock, waiting.ticket)
-  due = @tree.reading(clock, @now).add(length)
+  reading = @tree.reading(clock, @now)
+  due = reading.add(length)
+  spec exact = @tree.shape.reading(clock, @now.value())
+  proof adds_alike(reading.value(), exact, length.value(), due.value())
   turn = @next_serial
   @next_serial += 1
   @tree.change_timer(clock, ticket, Deadline { due, turn, serial: timer.serial })

@@ -131,13 +131,18 @@ fn add_saved_timers(
   }
 
   claim tree.is_valid(), identical(tree.shape, old tree.shape)
-  claim if succeeds { places_every_timer(result, tree, next_serial) }
+  claim if succeeds {
+    places_every_timer(result, tree, next_serial) and gives_every_turn(tree, next_serial)
+  }
 
   // Ids and turns come from one count. A turn that isn't its own timer's id was used up by a
   // restart, so no other timer has that number as its id or its turn.
   var timers = Map<Int, Timer<Text>>(), restarts = Set<Int>()
   for timer in saved {
-    invariant places_every_timer(timers, tree, next_serial)
+    invariant places_every_timer(timers, tree, next_serial) and gives_every_turn(tree, next_serial)
+    invariant every other: Int {
+      if tree.alarms.get(other) is some(alarm) { alarm.turn == other or restarts.has(alarm.turn) }
+    }
 
     (serial, turn) = (timer.id.serial, timer.turn)
     if serial >= next_serial or timers.has(serial) or restarts.has(serial) { fail Damage.reused_id }

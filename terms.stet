@@ -30,6 +30,13 @@ spec fn places_every_timer<Item: Owned>(
   }
 }
 
+// Whether each timer has a turn of its own, and those have all been given out.
+spec fn gives_every_turn(tree: Tree, next_serial: Int) -> Bool {
+  tree.has_distinct_turns() and every serial: Int {
+    if tree.alarms.get(serial) is some(alarm) { alarm.turn < next_serial }
+  }
+}
+
 spec fn Timeline.has(self, clock: ClockId) -> Bool { @roster.node(clock) is not none }
 
 // A clock's node in the tree, and a node's clock. These only mean something if it's in the

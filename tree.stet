@@ -119,7 +119,10 @@ internal fn Tree.first(self) -> read Deadline? {
   proved require @is_valid()
 
   claim result == @next()
-  claim if result is some(first) { @is_due_at(first.serial, first.due.value()) }
+  claim if result is some(first) {
+    @is_due_at(first.serial, first.due.value()) and @turn(first.serial) == first.turn
+  }
+
   claim every serial: Int {
     if @is_coming(serial) { result is some(first) and @is_no_sooner_than(serial, first) }
   }
@@ -248,7 +251,7 @@ internal fn Tree.move(edit self, id: NodeId, parent: NodeId, take dial: Dial) {
 
 // Removes a clock and all that's beneath it. Returns those clocks, and their timers by turn.
 internal fn Tree.remove(edit self, top: NodeId) -> (List<NodeId>, List<Int>) {
-  proved require @is_valid(), @shape.link(top) is not none
+  proved require @is_valid(), @has_distinct_turns(), @shape.link(top) is not none
 
   claim @is_valid(), @shape.is_pruned(old @shape, top)
   claim every id: NodeId { result.0.has(id) == (old @shape).is_within(id, top) }

@@ -108,6 +108,17 @@ spec fn Tree.has_turn_within(self, turn: Int, serial: Int, top: NodeId) -> Bool 
 // This only means something if the timer is waiting.
 pub spec fn Tree.turn(self, serial: Int) -> Int { @alarms.get(serial)?.turn else 0 }
 
+// Whether no two timers have the same turn.
+pub spec fn Tree.has_distinct_turns(self) -> Bool {
+  every serial: Int {
+    every other: Int {
+      if @alarms.get(serial) is some(alarm) and @alarms.get(other) is some(rival) {
+        serial == other or alarm.turn != rival.turn
+      }
+    }
+  }
+}
+
 // Whether each of these timers has a later turn than the one before it.
 pub spec fn Tree.are_in_turn(self, serials: [Int]) -> Bool {
   every at in 1..serials.size { @turn(serials[at - 1]) < @turn(serials[at]) }
@@ -302,7 +313,10 @@ proof fn timer_waits(tree: Tree, serial: Int, now: Fraction, later: Fraction) {
 proof fn first_is_next(tree: Tree) {
   require tree.is_valid()
 
-  claim if tree.front(tree.root) is some(first) { tree.is_due_at(first.serial, first.due.value()) }
+  claim if tree.front(tree.root) is some(first) {
+    tree.is_due_at(first.serial, first.due.value()) and tree.turn(first.serial) == first.turn
+  }
+
   claim every serial: Int {
     if tree.is_coming(serial) {
       tree.front(tree.root) is some(first) and tree.is_no_sooner_than(serial, first)
@@ -325,7 +339,7 @@ proof fn front_is_a_timer(tree: Tree, id: NodeId, now: Fraction) {
   decreases tree.shape.highest_rank() - tree.shape.rank(id)
 
   claim if tree.front(id) is some(first) and tree.shape.reading(id, now).equals(first.due.value()) {
-    tree.is_due_at(first.serial, now)
+    tree.is_due_at(first.serial, now) and tree.turn(first.serial) == first.turn
   }
 
   if tree.clocks.get(id) is some(node)
