@@ -38,13 +38,14 @@ demo/main.stet is a longer example, which also pauses, moves and removes clocks.
 |-|-|
 | `now`, `real_clock` | The real time so far, and the clock at the top of the tree, which can't be changed. |
 | `add_clock(parent, speed)` | Adds a clock that reads zero. The speed is 1 if it's left out. |
-| `pause(clock)`, `resume(clock)` | Stops or restarts a clock and everything beneath it. |
+| `pause(clock)`, `resume(clock)` | Stops or resumes a clock and everything beneath it. |
 | `set_speed(clock, speed)` | Changes its speed from now on. |
 | `set_parent(clock, parent)` | Moves it. It keeps its reading, timers, children, pause and speed, which is now a ratio of the new parent's pace. |
 | `remove_clock(clock)` | Removes it and all that's beneath it, and returns the items that were waiting there. |
 | `reading`, `speed`, `parent`, `is_paused`, `is_running` | Ask about a clock. `is_running` also looks at the clocks above it. |
 | `set_timer(clock, delay, item)` | Sets a timer for a delay on that clock, and returns its id. |
 | `set_timer_at(clock, reading, item)` | The same, for a reading of that clock. |
+| `restart(timer, delay)` | Gives a waiting timer a new delay on its own clock, counted from now. It keeps its id and its item. Returns false, and changes nothing, if it's no longer waiting. |
 | `cancel(timer)`, `time_left(timer)` | Return its item, or what's left on its own clock. They return none if it's no longer waiting. |
 | `release_next(until)` | Runs to the next timer and returns it. If none is due by the real time `until`, it runs to there and returns none. |
 | `advance(elapsed)` | Runs for that long, and returns all the timers that came due. A change that you then make applies from the end of that time. |
@@ -52,6 +53,8 @@ demo/main.stet is a longer example, which also pauses, moves and removes clocks.
 | `save(write_item)`, `Timeline<Item>.restore(save, read_item)` | Write the whole timeline as text, and make it again from that. |
 
 A released timer is a `Due`, with its `item`, `timer`, `clock`, the clock's `reading` and the `real_time`. Timers that are due together come out in the order they were set. To repeat a timer without drift, set it again when `release_next` returns it.
+
+Apart from keeping its id, restarting a timer is the same as canceling it and setting it again. So it counts as set at the restart, both for ties and for `remove_clock`, even if its due time is the same. A negative delay is refused, whether or not the timer is waiting.
 
 A call that's refused fails with a `Problem`: `:no_such_clock`, `:in_the_past`, `:real_clock_is_fixed` or `:beneath_itself`. An id belongs to the timeline that made it, and to later copies and saves of that. Ids have no random tag, so an id from another timeline, or one that was made after the save that you restored, may be mistaken for a timeline's own.
 
@@ -113,16 +116,17 @@ A save is UTF-8 text with these lines, as in the example above.
 |-|-|
 | `nestedclocks save 1` | The version of the format. |
 | `now TIME` | Real time. |
-| `next CLOCK TIMER` | The next ids to be given out. Every id in the save is lower, and neither number is above 2^62. |
+| `next CLOCK TIMER` | The next ids to be given out. Every id and turn in the save is lower, and neither number is above 2^62. |
 | `CLOCK beneath CLOCK speed SPEED unpaused offset TIME` | A clock and its parent. It reads its offset plus its speed times its parent's reading. With `paused` in place of `unpaused`, it reads just its offset. The real clock, `clock-0`, has no line. |
-| `TIMER on CLOCK at TIME "ITEM"` | A timer, the reading that it waits for, and its item's text as a JSON string. Of timers that are due together, the lowest id comes out first. |
+| `TIMER on CLOCK at TIME "ITEM"` | A timer, the reading that it waits for, and its item's text as a JSON string. Its turn is the number in its id. Of timers that are due together, the lowest turn comes out first. |
+| `TIMER on CLOCK at TIME turn NUMBER "ITEM"` | A timer that has been restarted. A restart uses up the next timer id, and takes that number as the turn. No other timer has it as its id or its turn. |
 | `end` | No line break follows it, so a save that has lost even one byte is refused. |
 
 An id is `clock-` or `timer-` and a number. A speed is a number such as `3`, `1/4` or `0.25`. A time is such a number of any length, perhaps negative, and then `s` or `ms`. Clocks and then timers are written in the order of their ids, and may be read in any order. CR LF line breaks, a byte order mark and white space after `end` are accepted.
 
 ## Cost
 
-Setting, canceling or releasing a timer, or changing a clock, takes a heap operation or two for each level of the tree above it, however much is beneath it. Advancing when nothing is due doesn't visit the clocks. In bench/main.stet, setting and releasing a million timers on 10,000 clocks takes a few seconds.
+Setting, restarting, canceling or releasing a timer, or changing a clock, takes a heap operation or two for each level of the tree above it, however much is beneath it. Advancing when nothing is due doesn't visit the clocks. In bench/main.stet, setting and releasing a million timers on 10,000 clocks takes a few seconds. In bench/restarts.stet, a million restarts take a little less than canceling and setting do, and memory doesn't grow with their number.
 
 Exact times can get long. If you keep changing speeds *at the instants that timers are due*, each change can add digits to the times after it, and the calls get steadily slower. With a hundred timers that repeat each second and each change a speed, the first minute takes a second to run, and the first two take five. Even two speeds can do it: if a timer in the world starts slow motion and one on the real clock ends it, the first 10,000 releases take half a second, and the first 40,000 take eight. Changes between frames don't compound like that, if the speeds share a denominator such as 100: an hour with a new speed at every frame takes half a second.
 
@@ -132,13 +136,14 @@ A save has a line for each clock and waiting timer, and nothing for those that h
 
 These hold of the `Timeline` calls themselves, for a tree of any depth and any number of timers. The claims are in nestedclocks.stet, and terms.stet defines their words.
 
-- **True order.** `advance` and `release_next` release each timer once, with its own item, at the exact real time that its clock reaches it. Timers on all clocks come out by that time, and ties in the order they were set. No clock ever gets past a timer that's still waiting.
+- **True order.** `advance` and `release_next` release each timer once, with its own item, at the exact real time that its clock reaches it. Timers on all clocks come out by that time, and ties in the order they were set or last restarted. No clock ever gets past a timer that's still waiting.
 - **Time passes as asked.** `advance` goes the whole way, and leaves nothing due on a running clock. So does `release_next` when it returns none, and it never goes past `until`. Real time never goes back.
 - **No drift.** As time passes, a clock that isn't paused moves by exactly its speed times what its parent moves.
 - **A pause stops everything beneath it.** A clock that's paused, or is anywhere beneath one that is, keeps its reading and releases no timer.
 - **No jump.** No call but `advance` and `release_next` changes any clock's reading. A new clock reads zero.
-- **One tree.** The clocks always form one tree, and a clock's id is never given out again. Pausing, resuming, moving or changing a speed changes just that, of just that clock. `remove_clock` removes just what's at and beneath the clock, and returns the items there in the order they were set.
-- **No timer is lost.** It waits for the reading that it was set for until it's released or canceled, or its clock is removed. Its id is never given out again.
+- **One tree.** The clocks always form one tree, and a clock's id is never given out again. Pausing, resuming, moving or changing a speed changes just that, of just that clock. `remove_clock` removes just what's at and beneath the clock, and returns the items there in the order they were set or last restarted.
+- **No timer is lost.** It waits for the reading that it was set for until it's released, restarted or canceled, or its clock is removed. Its id is never given out again.
+- **Restarts.** A restarted timer keeps its id, item and clock, has exactly the new delay left, and counts as set after every other. No clock and no other timer changes. `restart` returns false just when the timer isn't waiting, and then nothing changes.
 - **Refusals.** A call is refused just when its clock isn't in the timeline, its time has passed by any amount, or it would change the real clock or move a clock beneath itself. Its `Problem` is a true reason, and it changes nothing.
 - **Answers.** `reading`, `parent`, `speed`, `is_paused`, `is_running`, `time_left` and `next_due` agree with all of that. The real clock has speed 1 and is never paused.
 - **Exact numbers.** `Time.of`, `Time.seconds` and `Speed.of` make exactly the number that they're given, and `add`, `sub`, `times` and `compare` are exact at any size. `to_duration` and `in_units` round as asked, and return none just when the answer doesn't fit or the unit isn't positive.
@@ -153,7 +158,7 @@ These hold of the `Timeline` calls themselves, for a tree of any depth and any n
 
 ## What's only tested
 
-- That a save restores, as a timeline that answers as the original would have and saves as the same text.
+- That a save restores, as a timeline that answers as the original would have and saves as the same text. That includes the order of restarted timers.
 - The reason that a bad save is refused for, and that a negative reading or a count above 2^62 is refused.
 - Writing ids, times and speeds as text, and reading them back.
 - `float_seconds`, and printing a Time or a Speed.
