@@ -410,6 +410,7 @@ fn Tree.prune(edit self, top: NodeId) -> (List<NodeId>, List<(Int, Int)>) {
       removed.has(other) == (@shape.is_within(other, top) and not @clocks.has(other))
     }
 
+    // `timers` has only timers from beneath `top`, and all those of the clocks that are gone.
     invariant every timer in timers { (old self).has_turn_within(timer.0, timer.1, top) }
     invariant every serial: Int {
       if @alarms.get(serial) is some(alarm) and not @clocks.has(alarm.clock) {
