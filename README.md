@@ -139,26 +139,27 @@ These hold of the `Timeline` calls themselves, for a tree of any depth and any n
 - **True order.** `advance` and `release_next` release each timer once, with its own item, at the exact real time that its clock reaches it. Timers on all clocks come out by that time, and ties in the order they were set or last restarted. No clock ever gets past a timer that's still waiting.
 - **Time passes as asked.** `advance` goes the whole way, and leaves nothing due on a running clock. So does `release_next` when it returns none, and it never goes past `until`. Real time never goes back.
 - **No drift.** As time passes, a clock that isn't paused moves by exactly its speed times what its parent moves.
-- **A pause stops everything beneath it.** A clock that's paused, or is anywhere beneath one that is, keeps its reading and releases no timer.
+- **A pause stops everything beneath it.** A clock that's paused, or is anywhere beneath one that is, keeps its reading and releases no timer, even one that has no time left.
 - **No jump.** No call but `advance` and `release_next` changes any clock's reading. A new clock reads zero.
 - **One tree.** The clocks always form one tree, and a clock's id is never given out again. Pausing, resuming, moving or changing a speed changes just that, of just that clock. `remove_clock` removes just what's at and beneath the clock, and returns the items there in the order they were set or last restarted.
 - **No timer is lost.** It waits for the reading that it was set for until it's released, restarted or canceled, or its clock is removed. Its id is never given out again.
 - **Restarts.** A restarted timer keeps its id, item and clock, has exactly the new delay left, and counts as set after every other. No clock and no other timer changes. `restart` returns false just when the timer isn't waiting, and then nothing changes.
-- **Refusals.** A call is refused just when its clock isn't in the timeline, its time has passed by any amount, or it would change the real clock or move a clock beneath itself. Its `Problem` is a true reason, and it changes nothing.
+- **Refusals.** A call fails with a `Problem` just when its clock isn't in the timeline, its time has passed by any amount, or it would change the real clock or move a clock beneath itself. The `Problem` names a reason that applies, and the timeline doesn't change.
 - **Answers.** `reading`, `parent`, `speed`, `is_paused`, `is_running`, `time_left` and `next_due` agree with all of that. The real clock has speed 1 and is never paused.
 - **Exact numbers.** `Time.of`, `Time.seconds` and `Speed.of` make exactly the number that they're given, and `add`, `sub`, `times` and `compare` are exact at any size. `to_duration` and `in_units` round as asked, and return none just when the answer doesn't fit or the unit isn't positive.
-- **Any text is safe to restore.** If `restore` returns a timeline, its clocks form one tree, no clock is past one of its timers, and no id in it will be given out again. So all of the above holds of it. That it's the timeline that was saved is only tested.
-- **No hang.** Every call ends, provided that your own writer and reader of items do.
+- **A restored timeline keeps these rules.** Whatever the text, if `restore` returns a timeline, its clocks form one tree, no clock is past one of its timers, and the ids of its clocks and timers won't be given out again. That it's the timeline that was saved is only tested.
+- **No hang.** Every call ends, provided that your own writer and reader of items do. No limit on its time or memory is proved, and a crafted save of a few megabytes can take gigabytes to restore.
 
 ### Where the proofs stop
 
-- They're about calls that return. The package's own code is proved not to panic, apart from its counts of clocks and timers, which each have room for 2^63, and the check on long fractions that's described below. That Stet's libraries don't panic is only tested.
-- The tree's proofs don't depend on the item type. `Timeline`'s own are made for the item types that the demo and the benchmarks use, or for a sample type.
-- They rely on the claims of Stet's own libraries, such as big, idmap and json. Where long fractions are reduced, it's checked on every call that nothing is left over.
+- The package's own code is proved not to panic, with two exceptions. It would panic after 2^63 clock ids or timer ids. And each time it reduces a long fraction, it checks that the division was exact, and would panic if it wasn't.
+- Your program panics if it gives `Speed.of` a negative speed, or gives `Speed.of` or `Time.seconds` a denominator below 1. So check numbers that come from outside.
+- The `Timeline` calls are proved for a few item types, such as the demo's, and not for every type. The proofs about ordering the timers within the tree don't depend on the item type.
+- The proofs rely on the claims of Stet's own libraries, such as big, idmap and json. That those don't panic is only tested.
 
 ## What's only tested
 
-- That a save restores, as a timeline that answers as the original would have and saves as the same text. That includes the order of restarted timers.
+- That a save restores, as a timeline that answers as the original would have and saves as the same text. That includes the order of restarted timers, and that the id of a clock or timer that had gone before the save isn't given out again.
 - The reason that a bad save is refused for, and that a negative reading or a count above 2^62 is refused.
 - Writing ids, times and speeds as text, and reading them back.
 - `float_seconds`, and printing a Time or a Speed.
