@@ -34,7 +34,7 @@ fn Timeline.snapshot<Item: Owned, E>(self, write_item: fn(Item) -> Text fails E)
   var serials = @timers.keys(), timers = List<SavedTimer>()
   serials.sort()
   for serial in serials {
-    timer = @timers[serial]
+    timer = @timers.get(serial) else ruled_out()
     deadline = @tree.deadline(proof_only(serial), timer.clock, timer.ticket)
     timers.push(SavedTimer {
       id: TimerId { serial },
