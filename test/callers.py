@@ -11,3 +11,7 @@ for source in [*pathlib.Path().glob("*.stet"), pathlib.Path("core/units.stet")]:
     for name in re.findall(r"^pub fn \w+\.(\w+)", source.read_text(), re.MULTILINE):
         assert f".{name}(" in every_call, f"every_call.stet doesn't call {name}"
 check_released(every_call, "false false 3\n1 2/3s\n2 2s\n3s [4]\n")
+
+frames = caller("frames")
+for code in [re.sub(r"  claim .*\n", "", frames), frames]:
+    check_released(code, "1 at 100.1ms\n2 at 200.2ms\nnow 1.1011s\n")
