@@ -15,3 +15,6 @@ check_released(every_call, "false false 3\n1 2/3s\n2 2s\n3s [4]\n")
 frames = caller("frames")
 for code in [re.sub(r"  claim .*\n", "", frames), frames]:
     check_released(code, "1 at 100.1ms\n2 at 200.2ms\nnow 1.1011s\n")
+
+times = ["250ms", "1.1001s", "2/7s", "4/3s"]
+check_released(caller("own_times"), "".join(f"2 [1] {time} 0 3\n" for time in times))
