@@ -15,7 +15,7 @@ SPEC.md and the tickets are silent on these. Each has the answer that the packag
 8. Whatever text I restore, I get either a refusal or a timeline that keeps all of these rules.
 9. A restarted timer comes out once, with its own id and item, at the exact instant that its latest delay ends, unless I cancel it or remove its clock.
 10. Restarting a timer changes no clock, and no other timer's due time.
-11. A program that imports the package can be released, whichever of its calls it uses, and then answers as it did when built.
+11. A program that imports the package can be released, whichever of its calls it uses, and then answers as it did when built. Every call that takes a time takes the program's own kind.
 
 ## Other rules
 - Clocks don't run backward. A speed is zero or more, and zero holds a clock as a pause does.

@@ -58,7 +58,7 @@ Apart from keeping its id, restarting a timer is the same as canceling it and se
 
 A call that's refused fails with a `Problem`: `:no_such_clock`, `:in_the_past`, `:real_clock_is_fixed` or `:beneath_itself`. An id belongs to the timeline that made it, and to later copies and saves of that. Ids have no random tag, so an id from another timeline, or one that was made after the save that you restored, may be mistaken for a timeline's own.
 
-Wherever a call takes a time, pass a Duration such as `250ms`, or a `Time` such as `Time.seconds(1001, 30_000)`. A Time has `==`, `compare`, `add`, `sub` and `times`, which are exact, and `to_duration(rounding)`, `in_units(unit, rounding)` and `float_seconds()`, which round.
+Wherever a call takes a time, pass a Duration such as `250ms`, a `Time` such as `Time.seconds(1001, 30_000)`, or a type of your own that `is AsTime`, as in test/callers/frames.stet. A Time has `==`, `compare`, `add`, `sub` and `times`, which are exact, and `to_duration(rounding)`, `in_units(unit, rounding)` and `float_seconds()`, which round.
 
 ## Saving and restoring
 
@@ -155,11 +155,12 @@ These hold of the `Timeline` calls themselves, for a tree of any depth and any n
 - The package's own code is proved not to panic, with two exceptions. It would panic after 2^63 clock ids or timer ids. And each time it reduces a long fraction, it checks that the division was exact, and would panic if it wasn't.
 - Your program panics if it gives `Speed.of` a negative speed, or gives `Speed.of` or `Time.seconds` a denominator below 1. So check numbers that come from outside.
 - The `Timeline` calls are proved for a few item types, such as the demo's, and not for every type. The proofs about ordering the timers within the tree don't depend on the item type. Looking up a waiting timer's item, or its clock's id, is proved to succeed for those few types. For yours it's checked at run time, and would panic if it failed.
+- Likewise, the calls that take a time are proved for a Duration, a Time and a few other kinds. The proofs take it that `as_time` returns, and gives the same answer each time. If your program has claims of its own, its release proves those of the package's that they need, for your own types, which can take a minute or two.
 - The proofs rely on the claims of Stet's own libraries, such as big, idmap and json. That those don't panic is only tested.
 
 ## What's only tested
 
-- That a program which adds the package can be released, whichever calls it makes, and then answers as it did when built.
+- That a program which adds the package can be released, whichever calls it makes and with its own kinds of item and time, and then answers as it did when built.
 - That a save restores, as a timeline that answers as the original would have and saves as the same text. That includes the order of restarted timers, and that the id of a clock or timer that had gone before the save isn't given out again.
 - The reason that a bad save is refused for, and that a negative reading or a count above 2^62 is refused.
 - Writing ids, times and speeds as text, and reading them back.

@@ -315,13 +315,7 @@ pub fn Timeline.set_timer(edit self, clock: ClockId, delay: any AsTime, take ite
       and set.due.value().equals(@reads(clock).plus(delay.as_time().value()))
   }
 
-  length = delay.as_time()
-  if length.compare(0s) < 0 { fail Problem.in_the_past }
-  id = @find(clock)
-  reading = @tree.reading(id, @now)
-  due = reading.add(length)
-  proof adds_alike(reading.value(), @reads(clock), length.value(), due.value())
-  @add_timer(id, due, item)
+  @set_after(clock, delay.as_time(), item)
 }
 
 // Sets a timer for when this clock reads `reading`.
@@ -342,10 +336,7 @@ pub fn Timeline.set_timer_at(
     @waiting(result) == Waiting { clock, due: reading.as_time(), turn: result.serial }
   }
 
-  id = @find(clock)
-  (present, due) = (@tree.reading(id, @now), reading.as_time())
-  if present.compare(due) > 0 { fail Problem.in_the_past }
-  @add_timer(id, due, item)
+  @set_at(clock, reading.as_time(), item)
 }
 
 // Makes a timer wait until `delay` has passed on its own clock, counted from now. It keeps its id
@@ -362,18 +353,7 @@ pub fn Timeline.restart(edit self, timer: TimerId, delay: any AsTime) -> Bool fa
     }
   }
 
-  length = delay.as_time()
-  if length.compare(0s) < 0 { fail Problem.in_the_past }
-  waiting = @timers.get(timer.serial) else return false
-  (clock, ticket) = (waiting.clock, waiting.ticket)
-  reading = @tree.reading(clock, @now)
-  due = reading.add(length)
-  spec exact = @tree.shape.reading(clock, @now.value())
-  proof adds_alike(reading.value(), exact, length.value(), due.value())
-  turn = @next_serial
-  @next_serial += 1
-  @tree.change_timer(clock, ticket, Deadline { due, turn, serial: timer.serial })
-  true
+  @restart_with(timer, delay.as_time())
 }
 
 // Cancels a timer and returns its item, or returns none if it's no longer waiting.
@@ -443,10 +423,119 @@ pub fn Timeline.advance(edit self, elapsed: any AsTime) -> List<Due<Item>> fails
     not @now.value().is_below(last.real_time.value())
   }
 
-  length = elapsed.as_time()
-  if length.compare(0s) < 0 { fail Problem.in_the_past }
-  until = @now.add(length)
-  proof adds_alike(@now.value(), @now.value(), length.value(), until.value())
+  @advance_by(elapsed.as_time())
+}
+
+// Lets real time pass until the next timer is due, and returns that timer. If none is due by the
+// real time `until`, it stops there and returns none.
+pub fn Timeline.release_next(edit self, until: any AsTime) -> Due<Item>? fails Problem {
+  claim if until.as_time().value().is_below((old @now).value()) {
+    fails :in_the_past
+  } else {
+    succeeds
+  }
+
+  claim if succeeds {
+    @keeps_pace_since(old self) and @keeps_pauses_since(old self)
+  }
+
+  claim if succeeds { @has_stepped(old self, until.as_time(), result) }
+
+  @release_until(until.as_time())
+}
+
+// The next five methods do the work of the calls that take any kind of time. An importer that has
+// claims of its own proves those calls again for each kind that it passes, and the arithmetic in
+// its `as_time` can defeat a proof that does any more. So each call only converts its time, and has
+// its claims repeated here for a Time.
+
+fn Timeline.set_after(edit self, clock: ClockId, delay: Time, take item: Item) -> TimerId
+    fails Problem {
+  claim succeeds == ((old self).has(clock) and delay.value().top >= 0)
+  claim if fails problem {
+    (problem is :no_such_clock and not (old self).has(clock))
+      or (problem is :in_the_past and delay.value().top < 0)
+  }
+
+  claim if succeeds { @has_added(old self, result, item) } else { identical(self, old self) }
+  claim if succeeds {
+    @waiting(result) is some(set)
+      and set.clock == clock
+      and set.due.value().equals(@reads(clock).plus(delay.value()))
+  }
+
+  claim identical(@tree.shape, old @tree.shape), @next_serial >= old @next_serial
+
+  if delay.compare(0s) < 0 { fail Problem.in_the_past }
+  id = @find(clock)
+  @add_timer(id, @reading_after(id, delay), item)
+}
+
+fn Timeline.set_at(edit self, clock: ClockId, due: Time, take item: Item) -> TimerId fails Problem {
+  claim succeeds == ((old self).has(clock) and not due.value().is_below((old self).reads(clock)))
+  claim if fails {
+    if (old self).has(clock) { fails :in_the_past } else { fails :no_such_clock }
+  }
+
+  claim if succeeds { @has_added(old self, result, item) } else { identical(self, old self) }
+  claim if succeeds {
+    @waiting(result) == Waiting { clock, due, turn: result.serial }
+  }
+
+  claim identical(@tree.shape, old @tree.shape), @next_serial >= old @next_serial
+
+  id = @find(clock)
+  if @tree.reading(id, @now).compare(due) > 0 { fail Problem.in_the_past }
+  @add_timer(id, due, item)
+}
+
+fn Timeline.restart_with(edit self, timer: TimerId, delay: Time) -> Bool fails Problem {
+  claim if delay.value().top >= 0 { succeeds } else { fails :in_the_past }
+  claim if succeeds { result == ((old self).waiting(timer) is not none) }
+  claim if succeeds and result {
+    @has_restarted(old self, timer, delay)
+  } else {
+    identical(self, old self)
+  }
+
+  claim identical(@tree.shape, old @tree.shape), @next_serial >= old @next_serial
+
+  if delay.compare(0s) < 0 { fail Problem.in_the_past }
+  waiting = @timers.get(timer.serial) else return false
+  (clock, ticket) = (waiting.clock, waiting.ticket)
+  due = @reading_after(clock, delay)
+  turn = @next_serial
+  @next_serial += 1
+  @tree.change_timer(clock, ticket, Deadline { due, turn, serial: timer.serial })
+  true
+}
+
+fn Timeline.advance_by(edit self, elapsed: Time) -> List<Due<Item>> fails Problem {
+  claim if elapsed.value().top >= 0 { succeeds } else { fails :in_the_past }
+  claim if succeeds {
+    @keeps_pace_since(old self) and @keeps_pauses_since(old self)
+  }
+
+  claim if succeeds {
+    @now.value().equals((old @now).value().plus(elapsed.value()))
+      and @tree.has_none_due(@now.value())
+  }
+
+  claim if succeeds {
+    @has_released(old self, result) and (old self).is_in_order(result)
+  }
+
+  claim if succeeds and result.last() is some(last) {
+    not @now.value().is_below(last.real_time.value())
+  }
+
+  claim identical(@tree.shape, old @tree.shape), @next_serial == old @next_serial
+  claim not @now.value().is_below((old @now).value())
+  claim if fails { identical(self, old self) }
+
+  if elapsed.compare(0s) < 0 { fail Problem.in_the_past }
+  until = @now.add(elapsed)
+  proof adds_alike(@now.value(), @now.value(), elapsed.value(), until.value())
   var released = List<Due<Item>>()
   loop {
     decreases @timers.size
@@ -474,24 +563,18 @@ pub fn Timeline.advance(edit self, elapsed: any AsTime) -> List<Due<Item>> fails
   released
 }
 
-// Lets real time pass until the next timer is due, and returns that timer. If none is due by the
-// real time `until`, it stops there and returns none.
-pub fn Timeline.release_next(edit self, until: any AsTime) -> Due<Item>? fails Problem {
-  claim if until.as_time().value().is_below((old @now).value()) {
-    fails :in_the_past
-  } else {
-    succeeds
-  }
-
+fn Timeline.release_until(edit self, until: Time) -> Due<Item>? fails Problem {
+  claim if until.value().is_below((old @now).value()) { fails :in_the_past } else { succeeds }
   claim if succeeds {
     @keeps_pace_since(old self) and @keeps_pauses_since(old self)
   }
 
-  claim if succeeds { @has_stepped(old self, until.as_time(), result) }
+  claim if succeeds { @has_stepped(old self, until, result) } else { identical(self, old self) }
+  claim identical(@tree.shape, old @tree.shape), @next_serial == old @next_serial
+  claim not @now.value().is_below((old @now).value())
 
-  end = until.as_time()
-  if @now.compare(end) > 0 { fail Problem.in_the_past }
-  due = @step_toward(end)
+  if @now.compare(until) > 0 { fail Problem.in_the_past }
+  due = @step_toward(until)
   proof clocks_follow(self, old self)
   due
 }
@@ -556,6 +639,20 @@ fn Timeline.dial_under(self, parent: NodeId, reading: Time, speed: Speed, is_pau
   dial = Dial(reading, above, speed, is_paused)
   proof shows_alike(dial, above.value(), @tree.shape.reading(parent, @now.value()), reading.value())
   dial
+}
+
+// Returns what a clock will read when `delay` has passed on it.
+fn Timeline.reading_after(self, clock: NodeId, delay: Time) -> Time {
+  proved require @tree.shape.has(clock), delay.value().top >= 0
+
+  spec exact = @tree.shape.reading(clock, @now.value())
+
+  claim result.value().equals(exact.plus(delay.value())) and not result.value().is_below(exact)
+
+  reading = @tree.reading(clock, @now)
+  due = reading.add(delay)
+  proof adds_alike(reading.value(), exact, delay.value(), due.value())
+  due
 }
 
 fn Timeline.add_timer(edit self, clock: NodeId, take due: Time, take item: Item) -> TimerId {
