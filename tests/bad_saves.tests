@@ -19,6 +19,36 @@ test "a save that's cut short anywhere is damaged" {
   expect restored(save[..each(0..save.size)]) fails :damaged(_)
 }
 
+fn save_of(items: [Text]) -> Text {
+  var timeline = Timeline<Text>.new()
+  for item in items { _ = timeline.set_timer(timeline.real_clock, 1s, item) }
+  saved(timeline)
+}
+
+const never_utf8: [u8] = [0xff]
+
+test "an unknown version is named, though later bytes aren't UTF-8" {
+  save = each(
+    concat(["nestedclocks save 2\n", never_utf8, "\nend"]),
+    concat(["\u{feff}nestedclocks save 2\r\n", never_utf8, "\r\nend"]),
+    concat(["nestedclocks save 2\nnow ", "é".bytes[..1]]),
+  )
+  expect restored(save) fails :unknown_version("2")
+}
+
+test "a save that's cut in the middle of a character is cut short" {
+  save = save_of(["café ⏰"])
+  expect restored(save.bytes[..each(20..save.size)]) fails :damaged(:cut_short)
+}
+
+test "other bytes that aren't UTF-8 aren't a save" {
+  var spoiled = copy save_of(["café ⏰"]).bytes
+  spoiled[spoiled.find_bytes("café") else panic("that's the item")] = 0xff
+  byte_order_mark: List<u8> = [0xff, 0xfe]
+  save = each(spoiled, byte_order_mark, concat(["nestedclocks save ", never_utf8, "\nend"]))
+  expect restored(save) fails :damaged(:not_a_save)
+}
+
 const unlawful_edits: List<(Text, Text, Damage)> = [
   ("clock-1 beneath clock-0", "clock-1 beneath clock-2", :not_one_tree),
   ("clock-2 beneath clock-1", "clock-2 beneath clock-2", :not_one_tree),
