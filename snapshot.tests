@@ -47,9 +47,9 @@ test "an unknown version is named, whatever follows it" {
 }
 
 test "text that's cut at any byte is damaged, even in the middle of a character" {
-  expect Snapshot.read(sample.bytes[..each(0..sample.size)]) fails :damaged(
-    :not_a_save | :cut_short
-  )
+  size = each(0..sample.size)
+  expect Snapshot.read(sample.bytes[..size]) fails :damaged(damage)
+    and damage == if size <= heading.size { :not_a_save } else { :cut_short }
 }
 
 test "text that's cut in the middle of its version is damaged" {

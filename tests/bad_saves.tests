@@ -49,6 +49,50 @@ test "other bytes that aren't UTF-8 aren't a save" {
   expect restored(save) fails :damaged(:not_a_save)
 }
 
+type Short = Text where it.size <= 20
+
+test "a save that's only cut is cut short, whatever its items hold" (text: Short, char: Char) {
+  save = save_of([text, "{char}{text}{char}", "\\é\"⏰ 🕰"])
+  for size in "nestedclocks save 1".size..save.size {
+    expect restored(save.bytes[..size]) fails :damaged(:cut_short)
+  }
+}
+
+test "an unknown version is named if any bytes but white space follow" (rest: List<u8>) {
+  first_line = each("nestedclocks save 2\n", "\u{feff}nestedclocks save 2\r\n")
+  expected: RestoreProblem = if rest.trim().is_empty() {
+    :damaged(:cut_short)
+  } else {
+    :unknown_version("2")
+  }
+
+  expect restored(concat([first_line, rest])) fails problem and problem == expected
+}
+
+test "a whole save isn't one with a stray byte anywhere in it, or after it" {
+  save = save_of(["café ⏰"]).bytes
+  (at, stray) = (each(0..=save.size), each(u8(0x80), 0xc3, 0xe2, 0xf0, 0xff))
+  expect restored(concat([save[..at], [stray], save[at..]])) fails :damaged(:not_a_save)
+}
+
+test "nor is one that ends in part of a character, unless that could be all that's wrong" {
+  start = "nestedclocks save 1\nnow 0s\nnext clock-1 timer-1\ntimer-0 on clock-0 at 1s "
+  half = "é".bytes[..1]
+  save = each(
+    concat(["nestedclocks save 1", half]),
+    concat(["nestedclocks save 1\nnow ", half]),
+    concat([start, half]),
+    concat([start, "\"caf\"", half]),
+    concat([start, "\"caf\\", half]),
+    concat([start, "\"caf\n", half]),
+    concat([start, "\"", never_utf8, "af", half]),
+    concat([start, "\"caf", never_utf8]),
+    // No character begins with these two bytes.
+    concat([start, "\"caf", [0xe0, 0x80]]),
+  )
+  expect restored(save) fails :damaged(:not_a_save)
+}
+
 const unlawful_edits: List<(Text, Text, Damage)> = [
   ("clock-1 beneath clock-0", "clock-1 beneath clock-2", :not_one_tree),
   ("clock-2 beneath clock-1", "clock-2 beneath clock-2", :not_one_tree),
