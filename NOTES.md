@@ -16,6 +16,8 @@ SPEC.md and the tickets are silent on these. Each has the answer that the packag
 9. A restarted timer comes out once, with its own id and item, at the exact instant that its latest delay ends, unless I cancel it or remove its clock.
 10. Restarting a timer changes no clock, and no other timer's due time.
 11. A program that imports the package can be released, whichever of its calls it uses, and then answers as it did when built. Every call that takes a time takes the program's own kind.
+12. The reason for refusing a cut save doesn't depend on which characters its items hold.
+13. A save that an earlier release restores is still restored, as the same timeline.
 
 ## Other rules
 - Clocks don't run backward. A speed is zero or more, and zero holds a clock as a pause does.
@@ -35,4 +37,5 @@ SPEC.md and the tickets are silent on these. Each has the answer that the packag
 - Saving changes nothing, and works at any moment. A save's size follows what the timeline holds now.
 - Clock ids, timer ids, times and speeds are read back exactly from their text. Text that isn't one is refused, and so is a speed whose terms don't fit in an Int, since `Speed.of` can't make it.
 - A save is refused for an unknown version first, then for damage, and then for the first item that can't be read. No item is read from a damaged save.
+- Bytes that aren't UTF-8 are `:not_a_save`, unless their first line names an unknown version, or their only fault as UTF-8 is that they stop partway through a character of an item. Those are `:cut_short`, as any cut text is.
 - A save in which real time or a clock's reading is negative is damaged, since clocks start at zero and don't run backward.

@@ -102,11 +102,11 @@ For your own data, write a `ClockId`, `TimerId`, `Time` or `Speed` as `"{value}"
 
 | Problem | When |
 |-|-|
-| `:unknown_version(version)` | The first line names a version other than 1. |
+| `:unknown_version(version)` | The first line names a version other than 1, and more than white space follows it. What follows needn't be text. |
 | `:damaged(damage)` | The text isn't a save, is cut short, or describes a timeline that breaks the rules. The `Damage` says how. |
 | `:unreadable_item(timer)` | Your reader returned none for that timer's item. |
 
-An edit that leaves a lawful timeline isn't noticed.
+A save that has only been cut, anywhere after its first line, is `:damaged(:cut_short)`, even if that's in the middle of a character. Bytes that aren't UTF-8 are never restored. An edit that leaves a lawful timeline isn't noticed.
 
 ### The format
 

@@ -8,6 +8,7 @@ import ./refusals { RestoreProblem }
 
 const heading = "nestedclocks save "
 const version = "1"
+const byte_order_mark = "\u{feff}"
 
 // A clock is saved by its dial and not its reading, which can be far longer: a reading has digits
 // from every speed above it.
@@ -44,12 +45,16 @@ internal fn Snapshot.write(self) -> Text {
 
 // Checks only the form of the text, and not that it describes a lawful timeline.
 internal fn Snapshot.read(save: [u8]) -> Snapshot fails RestoreProblem {
-  text = save.utf8() else fail RestoreProblem.damaged(:not_a_save)
-  lines = text.trim_end().lines()
-  named = read_version(lines.first() else "") else fail RestoreProblem.damaged(:not_a_save)
+  // Only the first line is decoded at first, since another version needn't be text.
+  (first_line, _) = save.cut('\n')
+  named = read_version(first_line) else fail RestoreProblem.damaged(:not_a_save)
 
   // With nothing after it, the version itself may have been cut.
-  if named != version and lines.size > 1 { fail RestoreProblem.unknown_version(named) }
+  if named != version and save.trim_end().has('\n') { fail RestoreProblem.unknown_version(named) }
+  text = save.utf8()
+    else fail RestoreProblem.damaged(if is_cut_in_an_item(save) { :cut_short } else { :not_a_save })
+
+  lines = text.trim_end().lines()
   if lines.size < 4 or lines.last() != "end" { fail RestoreProblem.damaged(:cut_short) }
   now = read_now(lines[1]) else fail bad_line(1)
   (next_clock, next_timer) = read_next_ids(lines[2]) else fail bad_line(2)
@@ -67,9 +72,19 @@ internal fn Snapshot.read(save: [u8]) -> Snapshot fails RestoreProblem {
 
 fn bad_line(index: Size) -> RestoreProblem { :damaged(:bad_line(index + 1)) }
 
-fn read_version(line: Str) -> Text? {
-  [named] = (try line.strip_prefix(heading)).words().list() else return none
+fn read_version(line: [u8]) -> Text? {
+  text = (try line.utf8()).trim_prefix(byte_order_mark)
+  [named] = (try text.strip_prefix(heading)).words().list() else return none
   named
+}
+
+// Whether these bytes are text that stops inside an item's quotes, perhaps partway through a
+// character. The rest of a save is ASCII, so a cut anywhere else leaves whole characters.
+fn is_cut_in_an_item(save: [u8]) -> Bool {
+  text = save.trim_partial_char().utf8() else return false
+  (_, some(last_line)) = text.cut_last('\n') else return false
+  (_, some(item)) = last_line.cut('"') else return false
+  json.try_decode<Text>("\"{item}\"") is not none
 }
 
 fn read_now(line: Str) -> Time? {
