@@ -52,7 +52,7 @@ demo/main.stet is a longer example, which also pauses, moves and removes clocks.
 | `next_due()` | The real time of the next timer, so that you know how long to sleep. |
 | `save(write_item)`, `Timeline<Item>.restore(save, read_item)` | Write the whole timeline as text, and make it again from that. |
 
-A released timer is a `Due`, with its `item`, `timer`, `clock`, the clock's `reading` and the `real_time`. Timers that are due together come out in the order they were set. To repeat a timer without drift, set it again when `release_next` returns it.
+A released timer is a `Due`, with its `item`, `timer`, `clock`, the clock's `reading` and the `real_time`. Timers that are due together come out in the order they were set. To repeat a timer without drift, set it again when `release_next` returns it. Other changes at that instant, like the one in the first example, can make a long run slow: see Cost.
 
 Apart from keeping its id, restarting a timer is the same as canceling it and setting it again. So it counts as set at the restart, both for ties and for `remove_clock`, even if its due time is the same. A negative delay is refused, whether or not the timer is waiting.
 
@@ -128,7 +128,15 @@ An id is `clock-` or `timer-` and a number. A speed is a number such as `3`, `1/
 
 Setting, restarting, canceling or releasing a timer, or changing a clock, takes a heap operation or two for each level of the tree above it, however much is beneath it. Advancing when nothing is due doesn't visit the clocks. In bench/main.stet, setting and releasing a million timers on 10,000 clocks takes a few seconds. In bench/restarts.stet, a million restarts take a little less than canceling and setting do, and memory doesn't grow with their number.
 
-Exact times can get long. If you keep changing speeds *at the instants that timers are due*, each change can add digits to the times after it, and the calls get steadily slower. With a hundred timers that repeat each second and each change a speed, the first minute takes a second to run, and the first two take five. Even two speeds can do it: if a timer in the world starts slow motion and one on the real clock ends it, the first 10,000 releases take half a second, and the first 40,000 take eight. Changes between frames don't compound like that, if the speeds share a denominator such as 100: an hour with a new speed at every frame takes half a second.
+Exact times can get long, and the calls then get steadily slower. **Times can grow whenever you act at the instant that a timer is due, or bring in new denominators some other way.** Acting is any change: setting or restarting a timer, or adding, moving, pausing, resuming or changing the speed of a clock. It builds that instant's fraction into the times that follow, even if no speed ever changes. Just setting a timer again on its own clock is safe. The other ways are to work out a delay from a timer's `real_time`, or to give ever different denominators to your speeds or frames.
+
+**To stay fast, `advance` a whole frame, and only then act on its timers.** Keep your frames and delays to fixed units, such as 1/60 s and milliseconds, and your speeds to one denominator, such as 100. Timers still come out in order, with their exact times. What you give up is acting at those times: each change takes effect at the end of the frame, up to a frame late. So a delay that you set then starts late, and a repeating timer drifts. And a timer that was due later in the same frame has already come out, even if you'd have canceled it or paused its clock.
+
+| Game in bench/growth.stet, with 100 timers | Acting at each timer | Acting after each frame |
+|-|-|-|
+| Timers pass between the real clock and actors whose speeds change between frames | 10 minutes take 8 s | An hour takes 1 s |
+| Timers pass between 1,000 clocks at fixed speeds near 1 | 3 minutes take 30 s | An hour takes 2 s |
+| Each repeating timer moves a clock to another parent | 10 minutes take 13 s | An hour takes 1 s |
 
 A save has a line for each clock and waiting timer, and nothing for those that have gone. In bench/saves.stet, a million timers on 10,000 clocks make 50 MB, and take about a second to save and two to restore. A chain of 5,000 clocks takes a fraction of a second, or about seven seconds if its readings have 90,000 digits. Restoring puts no limit on digits, so a save that's written to have very long times is slow too, and can take memory out of proportion to its size. A fraction with a million digits above and below takes ten seconds to read, and that grows as the square of its length.
 
@@ -164,6 +172,7 @@ These hold of the `Timeline` calls themselves, for a tree of any depth and any n
 - That a save restores, as a timeline that answers as the original would have and saves as the same text. That includes the order of restarted timers, and that the id of a clock or timer that had gone before the save isn't given out again.
 - The reason that a bad save is refused for, and that a negative reading or a count above 2^62 is refused.
 - Writing ids, times and speeds as text, and reading them back.
+- That times stay short if you only act after whole frames.
 - `float_seconds`, and printing a Time or a Speed.
 - That `==` on times and speeds agrees with their values, which needs fractions to be in lowest terms.
 
