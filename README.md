@@ -138,6 +138,8 @@ Exact times can get long, and the calls then get steadily slower. **Times can gr
 | Timers pass between 1,000 clocks at fixed speeds near 1 | 3 minutes take 30 s | An hour takes 2 s |
 | Each repeating timer moves a clock to another parent | 10 minutes take 13 s | An hour takes 1 s |
 
+Copying a timeline, as for a rollback, costs according to the most clocks and timers that it has ever held, and not what it holds now. In bench/copies.stet, with one timer waiting, 3,600 copies take a few milliseconds. After a million timers have come and gone they take 15 to 20 seconds, and after 300,000 clocks about ten. To make it quick to copy again, save it, restore it, and carry on with the restored timeline, in which your ids still work.
+
 A save has a line for each clock and waiting timer, and nothing for those that have gone. In bench/saves.stet, a million timers on 10,000 clocks make 50 MB, and take about a second to save and two to restore. A chain of 5,000 clocks takes a fraction of a second, or about seven seconds if its readings have 90,000 digits. Restoring puts no limit on digits, so a save that's written to have very long times is slow too, and can take memory out of proportion to its size. A fraction with a million digits above and below takes ten seconds to read, and that grows as the square of its length.
 
 ## What's proved
