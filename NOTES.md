@@ -2,7 +2,7 @@
 
 ## Open questions
 SPEC.md and the tickets are silent on these. Each has the answer that the package gives today.
-- **Should a save that holds a restarted timer have a new version?** It doesn't. It's still version 1, with two more words on that timer's line, so programs that never restart write and accept just what they did. An older release of the package refuses such a save as damaged at that line, and never misreads it. The alternative is version 2 for those saves, which an older release would refuse as an unknown version.
+- **Must a program that says `must terminate` or `must not panic` be releasable too?** It isn't. Those lines ask more of every package that a program uses. Stet doesn't use a package's claims to show that its loops end, and three of ours need them, so the first would mean rewriting those loops and their proofs. The second rules out the checks that README.md lists under Where the proofs stop. `must only panic explicitly` and `claim terminates` both work.
 
 ## Rules that always hold
 1. Timers come out in the order of their exact real due times, whichever clocks they're on.
@@ -36,6 +36,7 @@ SPEC.md and the tickets are silent on these. Each has the answer that the packag
 - A negative speed, or a denominator below 1, is the caller's mistake, and `Speed.of` or `Time.seconds` panics.
 - Saving changes nothing, and works at any moment. A save's size follows what the timeline holds now.
 - Clock ids, timer ids, times and speeds are read back exactly from their text. Text that isn't one is refused, and so is a speed whose terms don't fit in an Int, since `Speed.of` can't make it.
+- A save that holds a restarted timer is still version 1. A release from before restarts refuses it as damaged at that timer's line.
 - A save is refused for an unknown version first, then for damage, and then for the first item that can't be read. No item is read from a damaged save.
 - Bytes that aren't UTF-8 are `:not_a_save`, unless their first line names an unknown version, or their only fault as UTF-8 is that they stop partway through a character of an item. Those are `:cut_short`, as any cut text is.
 - A save in which real time or a clock's reading is negative is damaged, since clocks start at zero and don't run backward.
