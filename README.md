@@ -166,7 +166,7 @@ These hold of the `Timeline` calls themselves, for a tree of any depth and any n
 - Your program panics if it gives `Speed.of` a negative speed, or gives `Speed.of` or `Time.seconds` a denominator below 1. So check numbers that come from outside.
 - The `Timeline` calls are proved for a few item types, such as the demo's, and not for every type. The proofs about ordering the timers within the tree don't depend on the item type. Looking up a waiting timer's item, or its clock's id, is proved to succeed for those few types. For yours it's checked at run time, and would panic if it failed.
 - Likewise, the calls that take a time are proved for a Duration, a Time and a few other kinds. The proofs take it that `as_time` returns, and gives the same answer each time. If your program has claims of its own, its release proves those of the package's that they need, for your own types, which can take a minute or two.
-- Stet won't release a program that uses the package and says `must terminate` or `must not panic`. It can say `must only panic explicitly`, or put `claim terminates` on its own functions.
+- Stet won't release a program that uses a timeline and says `must terminate` or `must not panic`. It can say `must only panic explicitly`, or put `claim terminates` on its own functions.
 - The proofs rely on the claims of Stet's own libraries, such as big, idmap and json. That those don't panic is only tested.
 
 ## What's only tested

@@ -10,8 +10,10 @@ def check_released(code, expected):
     with tempfile.TemporaryDirectory() as folder:
         project = pathlib.Path(folder, "game")
         subprocess.run(["stet", "new", project, "tool", "empty"], check=True)
-        (project / "src/main.stet").write_text(code)
+
+        # With an empty cache, the first `stet add` takes two minutes. Later ones take a second.
         subprocess.run(["stet", "add", package, "local/nestedclocks"], cwd=project, check=True)
+        (project / "src/main.stet").write_text(code)
         for command, program in [("build", "tmp/main"), ("release", "out/main")]:
             subprocess.run(["stet", command], cwd=project, check=True)
             printed = subprocess.check_output([project / program], text=True)
