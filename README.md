@@ -54,9 +54,9 @@ demo/main.stet is a longer example, which also pauses, moves and removes clocks.
 
 A released timer is a `Due`, with its `item`, `timer`, `clock`, the clock's `reading` and the `real_time`. Timers that are due together come out in the order they were set. To repeat a timer without drift, set it again when `release_next` returns it. Other changes at that instant, like the one in the first example, can make a long run slow: see Cost.
 
-Apart from keeping its id, restarting a timer is the same as canceling it and setting it again. So it counts as set at the restart, both for ties and for `remove_clock`, even if its due time is the same. A negative delay is refused, whether or not the timer is waiting.
+Apart from keeping its id, restarting a timer is the same as canceling it and setting it again. So it counts as set at the restart, both for ties and for `remove_clock`, even if its due time is the same. It also uses up a timer id, which never refers to a timer and counts toward a save's limit of 2^62. A negative delay is refused, whether or not the timer is waiting.
 
-A call that's refused fails with a `Problem`: `:no_such_clock`, `:in_the_past`, `:real_clock_is_fixed` or `:beneath_itself`. An id belongs to the timeline that made it, and to later copies and saves of that. Ids have no random tag, so an id from another timeline, or one that was made after the save that you restored, may be mistaken for a timeline's own.
+A call that's refused fails with a `Problem`: `:no_such_clock`, `:in_the_past`, `:real_clock_is_fixed` or `:beneath_itself`. A negative delay or advance is in the past, and so is a reading or a real time that has already gone by. An id belongs to the timeline that made it, and to later copies and saves of that. Ids have no random tag, so an id from another timeline, or one that was made after the save that you restored, may be mistaken for a timeline's own.
 
 Wherever a call takes a time, pass a Duration such as `250ms`, a `Time` such as `Time.seconds(1001, 30_000)`, or a type of your own that `is AsTime`, as in test/callers/frames.stet. A Time has `==`, `compare`, `add`, `sub` and `times`, which are exact, and `to_duration(rounding)`, `in_units(unit, rounding)` and `float_seconds()`, which round.
 
@@ -94,7 +94,7 @@ the world reads 250ms
 42 at 4s
 ```
 
-You can save at any moment. The restored timeline stands where the saved one stood, and answers every later call as that would have, new ids included. An item's text may hold any characters. If your writer fails, `save` fails with the same failure. `restore` takes the text or its bytes.
+You can save at any moment, and saving changes nothing. The restored timeline stands where the saved one stood, and answers every later call as that would have, new ids included. An item's text may hold any characters. If your writer fails, `save` fails with the same failure. `restore` takes the text or its bytes.
 
 For your own data, write a `ClockId`, `TimerId`, `Time` or `Speed` as `"{value}"`, and read it back exactly with `ClockId.read(text)` and so on, which return none for text that isn't one. All four can also be fields of a type that `is Json`.
 
@@ -103,7 +103,7 @@ For your own data, write a `ClockId`, `TimerId`, `Time` or `Speed` as `"{value}"
 | Problem | When |
 |-|-|
 | `:unknown_version(version)` | The first line names a version other than 1, and more than white space follows it. What follows needn't be text. |
-| `:damaged(damage)` | The text isn't a save, is cut short, or describes a timeline that breaks the rules. The `Damage` says how. |
+| `:damaged(damage)` | The text isn't a save, is cut short, or describes a timeline that breaks the rules, as when real time or a clock's reading is negative. The `Damage` says how. |
 | `:unreadable_item(timer)` | Your reader returned none for that timer's item. |
 
 A save that has only been cut, anywhere after its first line, is `:damaged(:cut_short)`, even if that's in the middle of a character. Bytes that aren't UTF-8 are never restored. An edit that leaves a lawful timeline isn't noticed.
