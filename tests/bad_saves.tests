@@ -196,6 +196,56 @@ test "a refusal can be shown to a person" {
   ]
 }
 
+const unreadable_items = """
+  nestedclocks save 1
+  now 1s
+  next clock-2 timer-3
+  clock-1 beneath clock-0 speed 1 unpaused offset 0s
+  timer-2 on clock-1 at 3s "x"
+  timer-0 on clock-1 at 2s "y"
+  end
+  """
+
+// Returns the refusal as it's shown, for a reader that only takes whole numbers.
+fn refusal_of(save: Str) -> Text? {
+  _ = Timeline<Int>.restore(save, text => text.to_int()) catch problem { return "{problem}" }
+  none
+}
+
+test "of two items that can't be read, the one on the earlier line is named" {
+  expect refusal_of(unreadable_items) == "the item of timer-2 can't be read"
+}
+
+test "a save with several kinds of damage is refused for one" {
+  // Each edit is made on top of those before it.
+  edits: List<(Text, Text, Text)> = [
+    ("at 2s", "at 0s", "a timer waits for a reading that its clock has passed"),
+    ("timer-2 on clock-1", "timer-2 on clock-7", "a timer is on a clock that isn't there"),
+    ("beneath clock-0", "beneath clock-1", "a clock isn't beneath the real clock"),
+    (
+      "next clock-2",
+      "next clock-4611686018427387905",
+      "it counts more ids than could ever have been given out",
+    ),
+    ("\nend", "\n\nend", "line 7 can't be read"),
+    ("end", "", "its end is missing"),
+  ]
+  var save: Text = unreadable_items
+  for (part, by, reason) in edits {
+    save = save.replace(part, by)
+    expect refusal_of(save) == "the save is damaged: {reason}"
+  }
+}
+
+test "a reused id, a negative reading and a wrong heading are each shown as damage" {
+  (part, by, reason) = each(
+    ("timer-0 on", "timer-2 on", "an id is used twice, or is yet to be given out"),
+    ("offset 0s", "offset -2s", "a clock reads less than zero"),
+    ("nestedclocks", "Nestedclocks", "it isn't the text of a saved timeline"),
+  )
+  expect refusal_of(unreadable_items.replace(part, by)) == "the save is damaged: {reason}"
+}
+
 // Puts one of a save's own words, or any text, in place of a word.
 data Edit { line: u8, word: u8, by: Replacement }
 

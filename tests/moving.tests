@@ -38,3 +38,17 @@ test "the clocks can't be made into a loop" {
   expect timeline.set_parent(timeline.real_clock, top) fails :real_clock_is_fixed
   expect timeline.parent(top) == timeline.real_clock
 }
+
+test "a child can become its parent's parent" {
+  var timeline = Timeline<Text>.new()
+  a = timeline.add_clock(timeline.real_clock, Speed.of(2))
+  b = timeline.add_clock(a, Speed.of(3))
+  _ = timeline.set_timer(b, Time.seconds(15, 2), "b")
+  _ = timeline.set_timer(a, 5s, "a")
+  expect run(edit timeline, 1s) == ""
+  timeline.set_parent(b, timeline.real_clock)
+  timeline.set_parent(a, b)
+  expect timeline.reading(a) == Time.of(2s) and timeline.reading(b) == Time.of(6s)
+  expect run(edit timeline, 1s) == "b@1.5s a@1.5s"
+  expect timeline.reading(a) == Time.of(8s) and timeline.reading(b) == Time.of(9s)
+}

@@ -1,5 +1,5 @@
 import nestedclocks { ClockId, Speed, Time, Timeline }
-import ./helpers { run }
+import ./helpers { run, saved }
 
 test "a canceled timer gives back its item, once, and is never released" {
   var timeline = Timeline<Text>.new()
@@ -63,4 +63,15 @@ test "a new clock's id doesn't depend on which clocks were removed" {
   var thinned = copy timeline
   _ = thinned.remove_clock(clocks[each(0..3)])
   expect thinned.add_clock(thinned.real_clock) == timeline.add_clock(timeline.real_clock)
+}
+
+test "a call on a removed clock that's wrong in a second way too is refused for one reason" {
+  var timeline = Timeline<Text>.new()
+  gone = timeline.add_clock(timeline.real_clock)
+  _ = timeline.remove_clock(gone)
+  before = saved(timeline)
+  expect timeline.set_timer(gone, -1s, "no") fails :in_the_past
+  expect timeline.set_timer_at(gone, -1s, "no") fails :no_such_clock
+  expect timeline.set_parent(timeline.real_clock, gone) fails :real_clock_is_fixed
+  expect saved(timeline) == before
 }

@@ -111,3 +111,15 @@ test "a restart uses up an id, as canceling and setting would, and that id refer
   expect not timeline.restart(skipped, 0s)
   expect "{timeline.set_timer(timeline.real_clock, 1s, "b")}" == "timer-2"
 }
+
+test "a restart doesn't reach an earlier copy" {
+  var original = Timeline<Text>.new()
+  a = original.set_timer(original.real_clock, 1s, "a")
+  _ = original.set_timer(original.real_clock, 1s, "b")
+  var copied = copy original
+  expect original.restart(a, 1s)
+  expect "{original.set_timer(original.real_clock, 1s, "c")}" == "timer-3"
+  expect "{copied.set_timer(copied.real_clock, 1s, "c")}" == "timer-2"
+  expect run(edit original, 1s) == "b@1s a@1s c@1s"
+  expect run(edit copied, 1s) == "a@1s b@1s c@1s"
+}

@@ -64,6 +64,23 @@ test "a timer whose clock was paused at its due instant still waits" {
   expect run(edit timeline, 0s) == "a@1s"
 }
 
+test "speed 0 isn't a pause, also across a save" {
+  var original = Timeline<Text>.new()
+  c = original.add_clock(original.real_clock, Speed.of(2))
+  x = original.set_timer(c, 3s, "x")
+  _ = original.advance(1s)
+  original.set_speed(c, Speed.of(0))
+  save = saved(original)
+  expect save.lines()[3] == "clock-1 beneath clock-0 speed 0 unpaused offset 2s"
+  var timeline = restored(save)
+  expect not timeline.is_paused(c) and not timeline.is_running(c) and timeline.next_due() is none
+  timeline.resume(c)
+  expect run(edit timeline, 4s) == "" and timeline.time_left(x) == Time.of(1s)
+  timeline.set_speed(c, Speed.of(1, 3))
+  expect timeline.advance(4s).map(due => "{due.item}@{due.real_time} reads {due.reading}")
+    == ["x@8s reads 3s"]
+}
+
 fn add_a_hundred(edit timeline: Timeline<Text>) -> List<(ClockId, TimerId)> {
   List.filled_by(100, _ => {
     clock = timeline.add_clock(timeline.real_clock)
