@@ -1,5 +1,10 @@
 // A tree of clocks that can each pause or run at a fractional speed, with timers on any clock
 // released in the order of their exact real due times.
+//
+// A call that takes any kind of time only converts it, and passes it to the `_with_time` method
+// right below, which has the same claims for a Time. An importer that has claims of its own proves
+// the call again for each kind that it passes, and the arithmetic in its `as_time` can defeat a
+// proof that does any more.
 
 pub module
 
@@ -91,15 +96,15 @@ pub type Timeline<Item: Owned> {
   // No clock ever gets past a timer that's still waiting.
   claim @tree.has_none_overdue(@now.value())
   // Real time never goes back.
-  claim every pub method { not @now.value().is_below((old @now).value()) }
+  claim every method { not @now.value().is_below((old @now).value()) }
   // A call that's refused changes nothing.
-  claim every pub method {
+  claim every method {
     if fails { identical(self, old self) }
   }
   // No change makes any clock's reading jump.
   claim every pub method except [advance, release_next] { @reads_as(old self) }
   // An id is never given out again.
-  claim every pub method {
+  claim every method {
     @next_serial >= old @next_serial and @next_clock >= old @next_clock
   }
   // Only these calls add or remove a clock's id.
@@ -115,9 +120,15 @@ pub type Timeline<Item: Owned> {
     release_next,
   ] { @has_timers_of(old self) }
   // Only these calls add, change or remove a clock.
-  claim every pub method except [add_clock, pause, resume, set_speed, set_parent, remove_clock] {
-    identical(@tree.shape, old @tree.shape)
-  }
+  claim every method except [
+    add_clock,
+    pause,
+    resume,
+    set_speed,
+    set_pace,
+    set_parent,
+    remove_clock,
+  ] { identical(@tree.shape, old @tree.shape) }
 
 pub fn Timeline.new() -> Timeline<Item> {
   claim result.now.value().top == 0
@@ -303,19 +314,25 @@ pub fn Timeline.remove_clock(edit self, clock: ClockId) -> List<Item> fails Prob
 pub fn Timeline.set_timer(edit self, clock: ClockId, delay: any AsTime, take item: Item) -> TimerId
     fails Problem {
   claim succeeds == ((old self).has(clock) and delay.as_time().value().top >= 0)
-  claim if fails problem {
-    (problem is :no_such_clock and not (old self).has(clock))
-      or (problem is :in_the_past and delay.as_time().value().top < 0)
-  }
-
-  claim if succeeds { @has_added(old self, result, item) }
+  claim if fails problem { (old self).bars_setting(clock, delay.as_time(), problem) }
   claim if succeeds {
-    @waiting(result) is some(set)
-      and set.clock == clock
-      and set.due.value().equals(@reads(clock).plus(delay.as_time().value()))
+    @has_added(old self, result, item) and @waits_for(result, clock, delay.as_time())
   }
 
-  @set_after(clock, delay.as_time(), item)
+  @set_timer_with_time(clock, delay.as_time(), item)
+}
+
+fn Timeline.set_timer_with_time(edit self, clock: ClockId, delay: Time, take item: Item) -> TimerId
+    fails Problem {
+  claim succeeds == ((old self).has(clock) and delay.value().top >= 0)
+  claim if fails problem { (old self).bars_setting(clock, delay, problem) }
+  claim if succeeds {
+    @has_added(old self, result, item) and @waits_for(result, clock, delay)
+  }
+
+  if delay.compare(0s) < 0 { fail Problem.in_the_past }
+  id = @find(clock)
+  @add_timer(id, @reading_after(id, delay), item)
 }
 
 // Sets a timer for when this clock reads `reading`.
@@ -325,18 +342,36 @@ pub fn Timeline.set_timer_at(
   reading: any AsTime,
   take item: Item,
 ) -> TimerId fails Problem {
-  claim succeeds
-    == ((old self).has(clock) and not reading.as_time().value().is_below((old self).reads(clock)))
+  claim succeeds == ((old self).has(clock) and not (old self).has_passed(clock, reading.as_time()))
   claim if fails {
     if (old self).has(clock) { fails :in_the_past } else { fails :no_such_clock }
   }
 
-  claim if succeeds { @has_added(old self, result, item) }
   claim if succeeds {
-    @waiting(result) == Waiting { clock, due: reading.as_time(), turn: result.serial }
+    @has_added(old self, result, item) and @waits_until(result, clock, reading.as_time())
   }
 
-  @set_at(clock, reading.as_time(), item)
+  @set_timer_at_with_time(clock, reading.as_time(), item)
+}
+
+fn Timeline.set_timer_at_with_time(
+  edit self,
+  clock: ClockId,
+  reading: Time,
+  take item: Item,
+) -> TimerId fails Problem {
+  claim succeeds == ((old self).has(clock) and not (old self).has_passed(clock, reading))
+  claim if fails {
+    if (old self).has(clock) { fails :in_the_past } else { fails :no_such_clock }
+  }
+
+  claim if succeeds {
+    @has_added(old self, result, item) and @waits_until(result, clock, reading)
+  }
+
+  id = @find(clock)
+  if @tree.reading(id, @now).compare(reading) > 0 { fail Problem.in_the_past }
+  @add_timer(id, reading, item)
 }
 
 // Makes a timer wait until `delay` has passed on its own clock, counted from now. It keeps its id
@@ -345,15 +380,26 @@ pub fn Timeline.set_timer_at(
 pub fn Timeline.restart(edit self, timer: TimerId, delay: any AsTime) -> Bool fails Problem {
   claim if delay.as_time().value().top >= 0 { succeeds } else { fails :in_the_past }
   claim if succeeds { result == ((old self).waiting(timer) is not none) }
-  claim if succeeds {
-    if result {
-      @has_restarted(old self, timer, delay.as_time())
-    } else {
-      identical(self, old self)
-    }
-  }
+  claim if succeeds and result { @has_restarted(old self, timer, delay.as_time()) }
+  claim if succeeds and not result { identical(self, old self) }
 
-  @restart_with(timer, delay.as_time())
+  @restart_with_time(timer, delay.as_time())
+}
+
+fn Timeline.restart_with_time(edit self, timer: TimerId, delay: Time) -> Bool fails Problem {
+  claim if delay.value().top >= 0 { succeeds } else { fails :in_the_past }
+  claim if succeeds { result == ((old self).waiting(timer) is not none) }
+  claim if succeeds and result { @has_restarted(old self, timer, delay) }
+  claim if succeeds and not result { identical(self, old self) }
+
+  if delay.compare(0s) < 0 { fail Problem.in_the_past }
+  waiting = @timers.get(timer.serial) else return false
+  (clock, ticket) = (waiting.clock, waiting.ticket)
+  due = @reading_after(clock, delay)
+  turn = @next_serial
+  @next_serial += 1
+  @tree.change_timer(clock, ticket, Deadline { due, turn, serial: timer.serial })
+  true
 }
 
 // Cancels a timer and returns its item, or returns none if it's no longer waiting.
@@ -407,131 +453,18 @@ pub fn Timeline.advance(edit self, elapsed: any AsTime) -> List<Due<Item>> fails
     @keeps_pace_since(old self) and @keeps_pauses_since(old self)
   }
 
-  // It goes the whole way, and leaves no timer that's due.
-  claim if succeeds {
-    @now.value().equals((old @now).value().plus(elapsed.as_time().value()))
-      and @tree.has_none_due(@now.value())
-  }
+  claim if succeeds { @has_advanced(old self, elapsed.as_time(), result) }
 
-  // Each timer comes out once, at its exact time and in order, and the rest are left as they were.
-  claim if succeeds {
-    @has_released(old self, result) and (old self).is_in_order(result)
-  }
-
-  // None comes out early.
-  claim if succeeds and result.last() is some(last) {
-    not @now.value().is_below(last.real_time.value())
-  }
-
-  @advance_by(elapsed.as_time())
+  @advance_with_time(elapsed.as_time())
 }
 
-// Lets real time pass until the next timer is due, and returns that timer. If none is due by the
-// real time `until`, it stops there and returns none.
-pub fn Timeline.release_next(edit self, until: any AsTime) -> Due<Item>? fails Problem {
-  claim if until.as_time().value().is_below((old @now).value()) {
-    fails :in_the_past
-  } else {
-    succeeds
-  }
-
-  claim if succeeds {
-    @keeps_pace_since(old self) and @keeps_pauses_since(old self)
-  }
-
-  claim if succeeds { @has_stepped(old self, until.as_time(), result) }
-
-  @release_until(until.as_time())
-}
-
-// The next five methods do the work of the calls that take any kind of time. An importer that has
-// claims of its own proves those calls again for each kind that it passes, and the arithmetic in
-// its `as_time` can defeat a proof that does any more. So each call only converts its time, and has
-// its claims repeated here for a Time.
-
-fn Timeline.set_after(edit self, clock: ClockId, delay: Time, take item: Item) -> TimerId
-    fails Problem {
-  claim succeeds == ((old self).has(clock) and delay.value().top >= 0)
-  claim if fails problem {
-    (problem is :no_such_clock and not (old self).has(clock))
-      or (problem is :in_the_past and delay.value().top < 0)
-  }
-
-  claim if succeeds { @has_added(old self, result, item) } else { identical(self, old self) }
-  claim if succeeds {
-    @waiting(result) is some(set)
-      and set.clock == clock
-      and set.due.value().equals(@reads(clock).plus(delay.value()))
-  }
-
-  claim identical(@tree.shape, old @tree.shape), @next_serial >= old @next_serial
-
-  if delay.compare(0s) < 0 { fail Problem.in_the_past }
-  id = @find(clock)
-  @add_timer(id, @reading_after(id, delay), item)
-}
-
-fn Timeline.set_at(edit self, clock: ClockId, due: Time, take item: Item) -> TimerId fails Problem {
-  claim succeeds == ((old self).has(clock) and not due.value().is_below((old self).reads(clock)))
-  claim if fails {
-    if (old self).has(clock) { fails :in_the_past } else { fails :no_such_clock }
-  }
-
-  claim if succeeds { @has_added(old self, result, item) } else { identical(self, old self) }
-  claim if succeeds {
-    @waiting(result) == Waiting { clock, due, turn: result.serial }
-  }
-
-  claim identical(@tree.shape, old @tree.shape), @next_serial >= old @next_serial
-
-  id = @find(clock)
-  if @tree.reading(id, @now).compare(due) > 0 { fail Problem.in_the_past }
-  @add_timer(id, due, item)
-}
-
-fn Timeline.restart_with(edit self, timer: TimerId, delay: Time) -> Bool fails Problem {
-  claim if delay.value().top >= 0 { succeeds } else { fails :in_the_past }
-  claim if succeeds { result == ((old self).waiting(timer) is not none) }
-  claim if succeeds and result {
-    @has_restarted(old self, timer, delay)
-  } else {
-    identical(self, old self)
-  }
-
-  claim identical(@tree.shape, old @tree.shape), @next_serial >= old @next_serial
-
-  if delay.compare(0s) < 0 { fail Problem.in_the_past }
-  waiting = @timers.get(timer.serial) else return false
-  (clock, ticket) = (waiting.clock, waiting.ticket)
-  due = @reading_after(clock, delay)
-  turn = @next_serial
-  @next_serial += 1
-  @tree.change_timer(clock, ticket, Deadline { due, turn, serial: timer.serial })
-  true
-}
-
-fn Timeline.advance_by(edit self, elapsed: Time) -> List<Due<Item>> fails Problem {
+fn Timeline.advance_with_time(edit self, elapsed: Time) -> List<Due<Item>> fails Problem {
   claim if elapsed.value().top >= 0 { succeeds } else { fails :in_the_past }
   claim if succeeds {
     @keeps_pace_since(old self) and @keeps_pauses_since(old self)
   }
 
-  claim if succeeds {
-    @now.value().equals((old @now).value().plus(elapsed.value()))
-      and @tree.has_none_due(@now.value())
-  }
-
-  claim if succeeds {
-    @has_released(old self, result) and (old self).is_in_order(result)
-  }
-
-  claim if succeeds and result.last() is some(last) {
-    not @now.value().is_below(last.real_time.value())
-  }
-
-  claim identical(@tree.shape, old @tree.shape), @next_serial == old @next_serial
-  claim not @now.value().is_below((old @now).value())
-  claim if fails { identical(self, old self) }
+  claim if succeeds { @has_advanced(old self, elapsed, result) }
 
   if elapsed.compare(0s) < 0 { fail Problem.in_the_past }
   until = @now.add(elapsed)
@@ -563,15 +496,26 @@ fn Timeline.advance_by(edit self, elapsed: Time) -> List<Due<Item>> fails Proble
   released
 }
 
-fn Timeline.release_until(edit self, until: Time) -> Due<Item>? fails Problem {
-  claim if until.value().is_below((old @now).value()) { fails :in_the_past } else { succeeds }
+// Lets real time pass until the next timer is due, and returns that timer. If none is due by the
+// real time `until`, it stops there and returns none.
+pub fn Timeline.release_next(edit self, until: any AsTime) -> Due<Item>? fails Problem {
+  claim if (old self).is_after(until.as_time()) { fails :in_the_past } else { succeeds }
   claim if succeeds {
     @keeps_pace_since(old self) and @keeps_pauses_since(old self)
   }
 
-  claim if succeeds { @has_stepped(old self, until, result) } else { identical(self, old self) }
-  claim identical(@tree.shape, old @tree.shape), @next_serial == old @next_serial
-  claim not @now.value().is_below((old @now).value())
+  claim if succeeds { @has_stepped(old self, until.as_time(), result) }
+
+  @release_next_with_time(until.as_time())
+}
+
+fn Timeline.release_next_with_time(edit self, until: Time) -> Due<Item>? fails Problem {
+  claim if (old self).is_after(until) { fails :in_the_past } else { succeeds }
+  claim if succeeds {
+    @keeps_pace_since(old self) and @keeps_pauses_since(old self)
+  }
+
+  claim if succeeds { @has_stepped(old self, until, result) }
 
   if @now.compare(until) > 0 { fail Problem.in_the_past }
   due = @step_toward(until)
@@ -580,14 +524,12 @@ fn Timeline.release_until(edit self, until: Time) -> Due<Item>? fails Problem {
 }
 
 fn Timeline.step_toward(edit self, until: Time) -> Due<Item>? {
-  proved require not until.value().is_below(@now.value())
+  proved require not @is_after(until)
 
-  claim identical(@tree.shape, old @tree.shape), @next_serial == old @next_serial
   claim if result is some(due) {
     (old @tree).alarms.get(due.timer.serial)?.clock == @roster.node(due.clock)
   }
 
-  claim not @now.value().is_below((old @now).value())
   claim @has_stepped(old self, until, result)
   claim if result is not none { @timers.size < old @timers.size }
 
@@ -659,9 +601,7 @@ fn Timeline.add_timer(edit self, clock: NodeId, take due: Time, take item: Item)
   proved require @tree.shape.has(clock)
   proved require not due.value().is_below(@tree.shape.reading(clock, @now.value()))
 
-  claim identical(@tree.shape, old @tree.shape)
-  claim @has_added(old self, result, item),
-    @waiting(result) == Waiting { clock: @clock_at(clock), due, turn: result.serial }
+  claim @has_added(old self, result, item), @waits_until(result, @clock_at(clock), due)
 
   serial = @next_serial
   @next_serial += 1
@@ -674,7 +614,6 @@ fn Timeline.add_timer(edit self, clock: NodeId, take due: Time, take item: Item)
 fn Timeline.release(edit self, serial: Int) -> Due<Item> {
   proved require @timers.has(serial)
 
-  claim identical(@tree.shape, old @tree.shape)
   claim @has_dropped(old self, result.timer), (old self).holds(result.timer, result.item)
   claim (old self).waiting(result.timer) is some(was)
     and was.clock == result.clock

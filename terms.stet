@@ -57,6 +57,14 @@ spec fn Timeline.reads(self, clock: ClockId) -> Fraction {
   @tree.shape.reading(@node(clock), @now.value())
 }
 
+// Whether a clock has gone past this reading.
+spec fn Timeline.has_passed(self, clock: ClockId, reading: Time) -> Bool {
+  reading.value().is_below(@reads(clock))
+}
+
+// Whether real time has gone past `time`.
+spec fn Timeline.is_after(self, time: Time) -> Bool { time.value().is_below(@now.value()) }
+
 // What a caller can choose about a clock.
 spec data Setting { parent: ClockId, speed: Speed, is_paused: Bool }
 
@@ -108,6 +116,24 @@ spec fn Timeline.waiting(self, timer: TimerId) -> Waiting? {
 // This only means something if the timer is waiting.
 spec fn Timeline.turn(self, timer: TimerId) -> Int { @tree.turn(timer.serial) }
 
+// Whether a timer is waiting on this clock, with exactly `delay` left.
+spec fn Timeline.waits_for(self, timer: TimerId, clock: ClockId, delay: Time) -> Bool {
+  @waiting(timer) is some(set)
+    and set.clock == clock
+    and set.due.value().equals(@reads(clock).plus(delay.value()))
+}
+
+// Whether a timer is waiting for this reading of this clock, and has never been restarted.
+spec fn Timeline.waits_until(self, timer: TimerId, clock: ClockId, reading: Time) -> Bool {
+  @waiting(timer) == Waiting { clock, due: reading, turn: timer.serial }
+}
+
+// Whether `problem` is a true reason why a timer can't be set with this delay.
+spec fn Timeline.bars_setting(self, clock: ClockId, delay: Time, problem: Problem) -> Bool {
+  (problem is :no_such_clock and not @has(clock))
+    or (problem is :in_the_past and delay.value().top < 0)
+}
+
 // Whether a timer counts as set after every other that's waiting.
 spec fn Timeline.is_set_last(self, timer: TimerId) -> Bool {
   every other: TimerId {
@@ -141,9 +167,7 @@ spec fn Timeline.has_added(self, before: Timeline<Item>, timer: TimerId, item: I
 // `delay` left on the same clock.
 spec fn Timeline.has_restarted(self, before: Timeline<Item>, timer: TimerId, delay: Time) -> Bool {
   before.waiting(timer) is some(was)
-    and @waiting(timer) is some(set)
-    and set.clock == was.clock
-    and set.due.value().equals(@reads(set.clock).plus(delay.value()))
+    and @waits_for(timer, was.clock, delay)
     and @is_set_last(timer)
     and identical(@timers, before.timers)
     and every other: TimerId { other == timer or @keeps(before, other) }
@@ -164,6 +188,24 @@ spec fn Timeline.lists_items_within(self, clock: ClockId, serials: [Int], items:
     and every at, serial in serials { @holds(TimerId { serial }, items[at]) }
 }
 
+// Whether time has run on from `before` by `elapsed`, and `released` are the timers that came due.
+spec fn Timeline.has_advanced(
+  self,
+  before: Timeline<Item>,
+  elapsed: Time,
+  released: [Due<Item>],
+) -> Bool {
+  // It went the whole way, and left no timer that's due.
+  @now.value().equals(before.now.value().plus(elapsed.value()))
+    and @tree.has_none_due(@now.value())
+    // Each timer came out once, at its exact time and in order, and the rest are as they were.
+    and @has_released(before, released)
+    and before.is_in_order(released)
+    and @next_serial == before.next_serial
+    // None came out early.
+    and if released.last() is some(last) { not @now.value().is_below(last.real_time.value()) }
+}
+
 // Whether time has run from `before` to the next timer and released it, or else run to `until`
 // because no timer is due by then.
 spec fn Timeline.has_stepped(
@@ -172,15 +214,16 @@ spec fn Timeline.has_stepped(
   until: Time,
   released: Due<Item>?,
 ) -> Bool {
-  if released is some(due) {
-    before.was_due(due)
-      and @now == due.real_time
-      and not until.value().is_below(@now.value())
-      and @has_dropped(before, due.timer)
-      and @has_none_before(before.turn(due.timer))
-  } else {
-    @now == until and @has_timers_of(before) and @tree.has_none_due(@now.value())
-  }
+  @next_serial == before.next_serial
+    and if released is some(due) {
+      before.was_due(due)
+        and @now == due.real_time
+        and not until.value().is_below(@now.value())
+        and @has_dropped(before, due.timer)
+        and @has_none_before(before.turn(due.timer))
+    } else {
+      @now == until and @has_timers_of(before) and @tree.has_none_due(@now.value())
+    }
 }
 
 // Whether `due` is a timer that's waiting here, on a clock that no pause holds, and has the exact
