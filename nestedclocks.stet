@@ -151,7 +151,7 @@ pub fn Timeline.add_clock(edit self, parent: ClockId, speed: Speed = Speed.of(1)
   claim if succeeds { @reads(result).top == 0 and result.serial == old @next_clock }
 
   above = @find(parent)
-  dial = @dial_under(above, Time.of(0s), speed, is_paused: false)
+  dial = @dial_under(above, clock: none, speed: speed, is_paused: false)
   spec kept = dial
   clock = ClockId { serial: @next_clock }
   @next_clock += 1
@@ -258,8 +258,7 @@ pub fn Timeline.set_parent(edit self, clock: ClockId, parent: ClockId) fails Pro
   if clock == @real_clock { fail Problem.real_clock_is_fixed }
   (id, above) = (@find(clock), @find(parent))
   if @tree.is_within(above, id) { fail Problem.beneath_itself }
-  reading = @reading(clock)
-  dial = @dial_under(above, reading, @speed(clock), @is_paused(clock))
+  dial = @dial_under(above, id, @speed(clock), @is_paused(clock))
   @tree.move(id, above, dial)
   proof relinking_keeps_readings(@tree.shape, old @tree.shape, id, @now.value())
   proof change_skips_nothing(@tree, old @tree, @now.value())
@@ -559,27 +558,46 @@ fn Timeline.set_pace(edit self, clock: ClockId, speed: Speed, is_paused: Bool) f
 
   id = @find(clock)
   parent = @tree.parent(id) else fail Problem.real_clock_is_fixed
-  parent_reading = @tree.reading(parent, @now)
-  reading = @tree.dial(id).reading_at(parent_reading)
-  dial = Dial(reading, parent_reading, speed, is_paused)
-  spec exact = @tree.shape.reading(parent, @now.value())
-  proof shows_alike(@tree.dial(id), parent_reading.value(), exact, reading.value())
-  proof shows_alike(dial, parent_reading.value(), exact, reading.value())
-  @tree.set_dial(id, dial)
+  @tree.set_dial(id, @dial_under(parent, id, speed, is_paused))
   proof relinking_keeps_readings(@tree.shape, old @tree.shape, id, @now.value())
   proof change_skips_nothing(@tree, old @tree, @now.value())
 }
 
-// Returns the dial that shows `reading` now, if it's put beneath `parent`.
-fn Timeline.dial_under(self, parent: NodeId, reading: Time, speed: Speed, is_paused: Bool) -> Dial {
-  proved require @tree.shape.has(parent)
+// Returns the dial with which a clock goes on from its present reading, if it's put beneath
+// `parent`. `clock` is none for a new one, which reads zero.
+fn Timeline.dial_under(
+  self,
+  parent: NodeId,
+  clock: NodeId?,
+  speed: Speed,
+  is_paused: Bool,
+) -> Dial {
+  proved require @tree.shape.has(parent), @tree.shape.has(clock else parent)
 
-  claim reading.value().equals(result.shows(@tree.shape.reading(parent, @now.value())))
+  spec exact = @tree.shape.reading(parent, @now.value())
+
+  claim if clock is some(id) {
+    @tree.shape.reading(id, @now.value()).equals(result.shows(exact))
+  } else {
+    result.shows(exact).top == 0
+  }
+
   claim result.speed == speed and result.is_paused == is_paused
 
   above = @tree.reading(parent, @now)
+  reading = match clock {
+    none => Time.of(0s)
+    // This saves climbing the tree a second time.
+    some(id) if @tree.parent(id) == parent => @tree.dial(id).reading_at(above)
+    some(id) => @tree.reading(id, @now)
+  }
+
   dial = Dial(reading, above, speed, is_paused)
-  proof shows_alike(dial, above.value(), @tree.shape.reading(parent, @now.value()), reading.value())
+  proof if clock is some(id) and @tree.parent(id) == parent {
+    shows_alike(@tree.dial(id), above.value(), exact, reading.value())
+  }
+
+  proof shows_alike(dial, above.value(), exact, reading.value())
   dial
 }
 
