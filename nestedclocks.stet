@@ -412,7 +412,8 @@ pub fn Timeline.cancel(edit self, timer: TimerId) -> Item? {
   claim @has_dropped(old self, timer)
 
   if not @timers.has(timer.serial) { return none }
-  @release(timer.serial).item
+  (removed, _) = @remove_timer(timer.serial)
+  removed.item
 }
 
 // Returns how much more has to pass on a timer's own clock, or none if it's no longer waiting.
@@ -628,7 +629,7 @@ fn Timeline.add_timer(edit self, clock: NodeId, take due: Time, take item: Item)
   TimerId { serial }
 }
 
-// Takes a waiting timer out of the timeline, whether it's due or canceled.
+// Releases a timer that's due now.
 fn Timeline.release(edit self, serial: Int) -> Due<Item> {
   proved require @timers.has(serial)
 
@@ -640,9 +641,24 @@ fn Timeline.release(edit self, serial: Int) -> Due<Item> {
   claim result.timer.serial == serial and result.real_time == @now
   claim @timers.size < old @timers.size
 
-  Timer { item, clock, ticket } = take_timer(edit @timers, serial)
-  reading = @tree.remove_timer(proof_only(serial), clock, ticket)
-  Due { item, timer: TimerId { serial }, clock: @id_of(clock), reading, real_time: @now }
+  (removed, reading) = @remove_timer(serial)
+  clock = @id_of(removed.clock)
+  Due { item: removed.item, timer: TimerId { serial }, clock, reading, real_time: @now }
+}
+
+// Takes a waiting timer out of the timeline. Returns it, and the reading that it was set for.
+fn Timeline.remove_timer(edit self, serial: Int) -> (Timer<Item>, Time) {
+  proved require @timers.has(serial)
+
+  claim @has_dropped(old self, TimerId { serial }), @timers.size < old @timers.size
+  claim (old self).holds(TimerId { serial }, result.0.item)
+  claim (old @tree).alarms.get(serial) is some(alarm)
+    and alarm.clock == result.0.clock
+    and alarm.due == result.1
+
+  timer = take_timer(edit @timers, serial)
+  reading = @tree.remove_timer(proof_only(serial), timer.clock, timer.ticket)
+  (timer, reading)
 }
 
 fn take_timer<Item: Owned>(edit timers: Map<Int, Timer<Item>>, serial: Int) -> Timer<Item> {
