@@ -144,7 +144,7 @@ A save has a line for each clock and waiting timer, and nothing for those that h
 
 ## What's proved
 
-These hold of the `Timeline` calls themselves, for a tree of any depth and any number of timers. The claims are in nestedclocks.stet, and terms.stet defines their words.
+These hold of the `Timeline` calls themselves, for a tree of any depth and any number of timers. The claims are in nestedclocks.stet, clocks.stet, timers.stet and advancing.stet, and terms.stet defines their words.
 
 - **True order.** `advance` and `release_next` release each timer once, with its own item, at the exact real time that its clock reaches it. Timers on all clocks come out by that time, and ties in the order they were set or last restarted. No clock ever gets past a timer that's still waiting.
 - **Time passes as asked.** `advance` goes the whole way, and leaves nothing due on a running clock. So does `release_next` when it returns none, and it never goes past `until`. Real time never goes back.

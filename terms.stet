@@ -1,4 +1,4 @@
-// The terms that the claims in nestedclocks.stet are written in. None of this is compiled.
+// The terms that a Timeline's claims are written in. None of this is compiled.
 // core/shape.stet says what a clock reads, and proofs/tree.stet when a timer is due.
 
 part of nestedclocks

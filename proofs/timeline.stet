@@ -1,4 +1,4 @@
-// Lemmas for the claims in nestedclocks.stet.
+// Lemmas for the claims in advancing.stet.
 
 part of nestedclocks
 
