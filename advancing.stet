@@ -44,8 +44,8 @@ fn Timeline.advance_with_time(edit self, elapsed: Time) -> List<Due<Item>> fails
     decreases @timers.size
     invariant @has_released(old self, released)
 
-    // The order holds because time stands at the last release, and no timer due then was set
-    // sooner.
+    // The order holds because time stands at the last release, and no timer due then has an earlier
+    // turn.
     invariant (old self).is_in_order(released)
     invariant if released.last() is some(last) {
       last.real_time == @now and @has_none_before((old self).turn(last.timer))
@@ -106,7 +106,7 @@ fn Timeline.step_toward(edit self, until: Time) -> Due<Item>? {
   proof running_skips_nothing(@tree, @now.value(), until.value())
   if @tree.first() is some(first) and first.due.compare(until) <= 0 {
     proof if @tree.alarms.get(first.serial) is some(alarm) {
-      held_clocks_stop(self, @clock_at(alarm.clock))
+      a_pause_stops_the_clock(self, @clock_at(alarm.clock))
     }
 
     @now = first.due

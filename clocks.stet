@@ -128,7 +128,7 @@ pub fn Timeline.set_parent(edit self, clock: ClockId, parent: ClockId) fails Pro
 }
 
 // Removes a clock and all that's beneath it. Returns the items of the timers that were waiting
-// there, in the order they were set.
+// there, in the order they were set or last restarted.
 pub fn Timeline.remove_clock(edit self, clock: ClockId) -> List<Item> fails Problem {
   claim succeeds == ((old self).setting(clock) is not none)
   claim if fails problem { (old self).bars_changing(clock, problem) }

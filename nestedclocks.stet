@@ -68,7 +68,12 @@ pub Problem is Shown {
   }
 }
 
-// `ticket` is for this timer's deadline in its clock's queue.
+// A waiting timer is known everywhere by its serial number, and is stored in two halves. This half
+// has its item, and says where to find the other, which is the Deadline that `ticket` refers to in
+// its clock's queue. That has the reading that it waits for, and its turn.
+//
+// Claims see it in two more forms, which aren't stored. An Alarm is all that the tree knows of it,
+// and a Waiting is the same in the caller's terms, with a ClockId and no ticket.
 type Timer<Item> { item: Item, clock: NodeId, ticket: Ticket }
 
 // A tree of clocks, with timers that each hold an Item. Time passes only when the caller advances
@@ -84,18 +89,18 @@ pub type Timeline<Item: Owned> {
   next_clock: Int = 1,
   // The timers that are waiting, by serial number. A number is never used twice.
   timers: Map<Int, Timer<Item>> = Map(),
-  // The next turn in the order that timers are set or restarted. A new timer's turn is also its
-  // serial number.
-  next_serial: Int = 0,
+  // A timer takes the next turn whenever it's set or restarted, and ties go by turn. A new timer's
+  // turn is also its serial number, so this counts timer ids too.
+  next_turn: Int = 0,
 }
   // The clocks form one tree, with the real clock at its top.
   claim @tree.is_valid() and @roster.node(@real_clock) == @tree.root
   // The roster has just the clocks that are in the tree.
   claim names_every_clock(@roster, @tree, @next_clock)
   // The tree has just the timers that are waiting.
-  claim places_every_timer(@timers, @tree, @next_serial)
-  // Of any two timers, one was set first, and both come before any that's set from now on.
-  claim gives_every_turn(@tree, @next_serial)
+  claim places_every_timer(@timers, @tree, @next_turn)
+  // No two timers share a turn, and each comes before any that's set or restarted from now on.
+  claim gives_every_turn(@tree, @next_turn)
   // No clock ever gets past a timer that's still waiting.
   claim @tree.has_none_overdue(@now.value())
   // Real time never goes back.
@@ -108,7 +113,7 @@ pub type Timeline<Item: Owned> {
   claim every pub method except [advance, release_next] { @reads_as(old self) }
   // An id is never given out again.
   claim every method {
-    @next_serial >= old @next_serial and @next_clock >= old @next_clock
+    @next_turn >= old @next_turn and @next_clock >= old @next_clock
   }
   // Only these calls add or remove a clock's id.
   claim every pub method except [add_clock, remove_clock] { identical(@roster, old @roster) }

@@ -45,19 +45,13 @@ fn Timeline.snapshot<Item: Owned, E>(self, write_item: fn(Item) -> Text fails E)
     })
   }
 
-  Snapshot {
-    now: @now,
-    next_clock: ClockId { serial: @next_clock },
-    next_timer: TimerId { serial: @next_serial },
-    clocks,
-    timers,
-  }
+  Snapshot { now: @now, next_clock: @next_clock, next_turn: @next_turn, clocks, timers }
 }
 
 // Returns the timeline that a snapshot describes, with each item still as its text.
 fn rebuild(snapshot: Snapshot) -> Timeline<Text> fails Damage {
-  (next_clock, next_serial) = (snapshot.next_clock.serial, snapshot.next_timer.serial)
-  if next_clock > most_ids or next_serial > most_ids { fail Damage.too_many_ids }
+  (next_clock, next_turn) = (snapshot.next_clock, snapshot.next_turn)
+  if next_clock > most_ids or next_turn > most_ids { fail Damage.too_many_ids }
   if next_clock <= first_clock.serial { fail Damage.reused_id }
 
   // A paused clock passes no deadline up to its parent. So the clocks stay paused while the timers
@@ -66,7 +60,7 @@ fn rebuild(snapshot: Snapshot) -> Timeline<Text> fails Damage {
   var tree = Tree()
   var roster = Roster(tree.root)
   add_paused_clocks(edit tree, edit roster, clocks, next_clock)
-  timers = add_saved_timers(edit tree, roster, snapshot.timers, next_serial)
+  timers = add_saved_timers(edit tree, roster, snapshot.timers, next_turn)
   set_saved_dials(edit tree, roster, clocks)
 
   if tree.damage_at(snapshot.now) is some(damage) { fail damage }
@@ -77,7 +71,7 @@ fn rebuild(snapshot: Snapshot) -> Timeline<Text> fails Damage {
     roster,
     next_clock,
     timers,
-    next_serial,
+    next_turn,
   }
 }
 
@@ -106,7 +100,7 @@ fn add_paused_clocks(edit tree: Tree, edit roster: Roster, clocks: [SavedClock],
   }
 
   claim if succeeds {
-    every clock in clocks { is_linked(tree, roster, clock.id) }
+    every clock in clocks { has_a_parent(tree, roster, clock.id) }
   }
 
   paused = Dial.from_offset(Time.of(0s), Speed.of(1), is_paused: true)
@@ -123,7 +117,7 @@ fn add_saved_timers(
   edit tree: Tree,
   roster: Roster,
   saved: [SavedTimer],
-  next_serial: Int,
+  next_turn: Int,
 ) -> Map<Int, Timer<Text>> fails Damage {
   proved require tree.is_valid(), every serial: Int { tree.alarms.get(serial) is none }
   proved require every clock: ClockId {
@@ -132,22 +126,22 @@ fn add_saved_timers(
 
   claim tree.is_valid(), identical(tree.shape, old tree.shape)
   claim if succeeds {
-    places_every_timer(result, tree, next_serial) and gives_every_turn(tree, next_serial)
+    places_every_timer(result, tree, next_turn) and gives_every_turn(tree, next_turn)
   }
 
   // Ids and turns come from one count. A turn that isn't its own timer's id was used up by a
   // restart, so no other timer has that number as its id or its turn.
   var timers = Map<Int, Timer<Text>>(), restarts = Set<Int>()
   for timer in saved {
-    invariant places_every_timer(timers, tree, next_serial) and gives_every_turn(tree, next_serial)
+    invariant places_every_timer(timers, tree, next_turn) and gives_every_turn(tree, next_turn)
     invariant every other: Int {
       if tree.alarms.get(other) is some(alarm) { alarm.turn == other or restarts.has(alarm.turn) }
     }
 
     (serial, turn) = (timer.id.serial, timer.turn)
-    if serial >= next_serial or timers.has(serial) or restarts.has(serial) { fail Damage.reused_id }
+    if serial >= next_turn or timers.has(serial) or restarts.has(serial) { fail Damage.reused_id }
     if turn != serial {
-      if turn >= next_serial or timers.has(turn) or restarts.has(turn) { fail Damage.reused_id }
+      if turn >= next_turn or timers.has(turn) or restarts.has(turn) { fail Damage.reused_id }
       restarts.add(turn)
     }
 
@@ -160,7 +154,7 @@ fn add_saved_timers(
 }
 
 fn set_saved_dials(edit tree: Tree, roster: Roster, clocks: [SavedClock]) {
-  proved require tree.is_valid(), every clock in clocks { is_linked(tree, roster, clock.id) }
+  proved require tree.is_valid(), every clock in clocks { has_a_parent(tree, roster, clock.id) }
 
   claim tree.is_valid(), identical(tree.alarms, old tree.alarms), has_parents_of(tree, old tree)
 
@@ -175,7 +169,7 @@ fn read_items<Item: Owned>(
     result.now == (old unread).now and identical(result.tree, (old unread).tree)
   }
 
-  Timeline { now, real_clock, tree, roster, next_clock, timers: texts, next_serial } = take unread
+  Timeline { now, real_clock, tree, roster, next_clock, timers: texts, next_turn } = take unread
   var timers = Map<Int, Timer<Item>>()
   for serial, timer in texts {
     invariant every other: Int {
@@ -190,5 +184,5 @@ fn read_items<Item: Owned>(
     timers[serial] = Timer { item, clock: timer.clock, ticket: timer.ticket }
   }
 
-  Timeline { now, real_clock, tree, roster, next_clock, timers, next_serial }
+  Timeline { now, real_clock, tree, roster, next_clock, timers, next_turn }
 }

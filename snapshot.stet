@@ -16,17 +16,18 @@ internal data SavedClock { id: ClockId, parent: ClockId, dial: Dial }
 
 internal data SavedTimer { id: TimerId, clock: ClockId, due: Time, turn: Int, item: Text }
 
-// `clocks` leaves out the real clock.
+// The two counts are the Timeline's. `clocks` leaves out the real clock.
 internal data Snapshot {
   now: Time,
-  next_clock: ClockId,
-  next_timer: TimerId,
+  next_clock: Int,
+  next_turn: Int,
   clocks: List<SavedClock>,
   timers: List<SavedTimer>,
 }
 
 internal fn Snapshot.write(self) -> Text {
-  var text = "{heading}{version}\nnow {@now}\nnext {@next_clock} {@next_timer}\n"
+  var text = "{heading}{version}\nnow {@now}\n"
+  text.add("next {ClockId { serial: @next_clock }} {TimerId { serial: @next_turn }}\n")
   for SavedClock { id, parent, dial } in @clocks {
     pause = if dial.is_paused { "paused" } else { "unpaused" }
     text.add("{id} beneath {parent} speed {dial.speed} {pause} offset {dial.offset_time()}\n")
@@ -57,7 +58,7 @@ internal fn Snapshot.read(save: [u8]) -> Snapshot fails RestoreProblem {
   lines = text.trim_end().lines()
   if lines.size < 4 or lines.last() != "end" { fail RestoreProblem.damaged(:cut_short) }
   now = read_now(lines[1]) else fail bad_line(1)
-  (next_clock, next_timer) = read_next_ids(lines[2]) else fail bad_line(2)
+  (next_clock, next_turn) = read_counts(lines[2]) else fail bad_line(2)
   var clocks = List<SavedClock>(), timers = List<SavedTimer>()
   for at in 3..lines.size - 1 {
     if lines[at].has('"') {
@@ -67,7 +68,7 @@ internal fn Snapshot.read(save: [u8]) -> Snapshot fails RestoreProblem {
     }
   }
 
-  Snapshot { now, next_clock, next_timer, clocks, timers }
+  Snapshot { now, next_clock, next_turn, clocks, timers }
 }
 
 fn bad_line(index: Size) -> RestoreProblem { :damaged(:bad_line(index + 1)) }
@@ -92,9 +93,9 @@ fn read_now(line: Str) -> Time? {
   Time.read(now)
 }
 
-fn read_next_ids(line: Str) -> (ClockId, TimerId)? {
+fn read_counts(line: Str) -> (Int, Int)? {
   ["next", clock, timer] = line.words().list() else return none
-  (try ClockId.read(clock), try TimerId.read(timer))
+  ((try ClockId.read(clock)).serial, (try TimerId.read(timer)).serial)
 }
 
 fn read_clock(line: Str) -> SavedClock? {

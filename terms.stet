@@ -18,12 +18,12 @@ spec fn names_every_clock(roster: Roster, tree: Tree, next_clock: Int) -> Bool {
 spec fn places_every_timer<Item: Owned>(
   timers: Map<Int, Timer<Item>>,
   tree: Tree,
-  next_serial: Int,
+  next_turn: Int,
 ) -> Bool {
   every serial: Int {
     match (timers.get(serial), tree.alarms.get(serial)) {
       (some(timer), some(alarm)) =>
-        timer.clock == alarm.clock and timer.ticket == alarm.ticket and serial < next_serial
+        timer.clock == alarm.clock and timer.ticket == alarm.ticket and serial < next_turn
       (none, none) => true
       else => false
     }
@@ -31,9 +31,9 @@ spec fn places_every_timer<Item: Owned>(
 }
 
 // Whether each timer has a turn of its own, and those have all been given out.
-spec fn gives_every_turn(tree: Tree, next_serial: Int) -> Bool {
+spec fn gives_every_turn(tree: Tree, next_turn: Int) -> Bool {
   tree.has_distinct_turns() and every serial: Int {
-    if tree.alarms.get(serial) is some(alarm) { alarm.turn < next_serial }
+    if tree.alarms.get(serial) is some(alarm) { alarm.turn < next_turn }
   }
 }
 
@@ -104,7 +104,8 @@ spec fn Timeline.is_pruned(self, before: Timeline<Item>, top: ClockId) -> Bool {
   }
 }
 
-// A timer's clock, the reading that it's set for, and its place in the order that timers were set.
+// A timer's Alarm in the caller's terms: its clock, the reading that it waits for, and its place in
+// the order that timers were set or last restarted.
 spec data Waiting { clock: ClockId, due: Time, turn: Int }
 
 // Returns none if the timer isn't waiting.
@@ -157,13 +158,13 @@ spec fn Timeline.has_timers_of(self, before: Timeline<Item>) -> Bool {
 
 // Whether the timers are those of `before`, and one more, which has the next id and holds `item`.
 spec fn Timeline.has_added(self, before: Timeline<Item>, timer: TimerId, item: Item) -> Bool {
-  timer.serial == before.next_serial
+  timer.serial == before.next_turn
     and @holds(timer, item)
     and @is_set_last(timer)
     and every other: TimerId { other == timer or @keeps(before, other) }
 }
 
-// Whether the timers are those of `before`, except that this one was last to be set, and has
+// Whether the timers are those of `before`, except that this one counts as set last, and has
 // `delay` left on the same clock.
 spec fn Timeline.has_restarted(self, before: Timeline<Item>, timer: TimerId, delay: Time) -> Bool {
   before.waiting(timer) is some(was)
@@ -201,7 +202,7 @@ spec fn Timeline.has_advanced(
     // Each timer came out once, at its exact time and in order, and the rest are as they were.
     and @has_released(before, released)
     and before.is_in_order(released)
-    and @next_serial == before.next_serial
+    and @next_turn == before.next_turn
     // None came out early.
     and if released.last() is some(last) { not @now.value().is_below(last.real_time.value()) }
 }
@@ -214,7 +215,7 @@ spec fn Timeline.has_stepped(
   until: Time,
   released: Due<Item>?,
 ) -> Bool {
-  @next_serial == before.next_serial
+  @next_turn == before.next_turn
     and if released is some(due) {
       before.was_due(due)
         and @now == due.real_time
@@ -226,13 +227,13 @@ spec fn Timeline.has_stepped(
     }
 }
 
-// Whether `due` is a timer that's waiting here, on a clock that no pause holds, and has the exact
-// real time at which that clock gets to it.
+// Whether `due` is a timer that's waiting here, on a clock that isn't under a pause, and has the
+// exact real time at which that clock gets to it.
 spec fn Timeline.was_due(self, due: Due<Item>) -> Bool {
   @waiting(due.timer) == Waiting { clock: due.clock, due: due.reading, turn: @turn(due.timer) }
     and @holds(due.timer, due.item)
     and @tree.is_due_at(due.timer.serial, due.real_time.value())
-    and not @is_held(due.clock)
+    and not @is_under_a_pause(due.clock)
 }
 
 // Whether every timer that's due now has a later turn than this.
@@ -261,7 +262,7 @@ spec fn Timeline.is_in_order(self, released: [Due<Item>]) -> Bool {
   every at in 1..released.size { @comes_before(released[at - 1], released[at]) }
 }
 
-// Timers go by their real times, and then in the order they were set.
+// Timers go by their real times, and then in the order they were set or last restarted.
 spec fn Timeline.comes_before(self, a: Due<Item>, b: Due<Item>) -> Bool {
   a.real_time.value().is_below(b.real_time.value())
     or (a.real_time.value().equals(b.real_time.value()) and @turn(a.timer) < @turn(b.timer))
@@ -282,15 +283,15 @@ spec fn Timeline.keeps_pace_since(self, before: Timeline<Item>) -> Bool {
   }
 }
 
-// Whether every clock that's held by a pause has stood still.
+// Whether every clock that's under a pause has stood still.
 spec fn Timeline.keeps_pauses_since(self, before: Timeline<Item>) -> Bool {
   every clock: ClockId {
-    if @is_held(clock) { @reads(clock).equals(before.reads(clock)) }
+    if @is_under_a_pause(clock) { @reads(clock).equals(before.reads(clock)) }
   }
 }
 
 // Whether a clock is paused, or is anywhere beneath one that is.
-spec fn Timeline.is_held(self, clock: ClockId) -> Bool {
+spec fn Timeline.is_under_a_pause(self, clock: ClockId) -> Bool {
   any top: ClockId { @is_within(clock, top) and @setting(top)?.is_paused == true }
 }
 
@@ -302,7 +303,7 @@ spec fn is_sound(tree: Tree, roster: Roster, next_clock: Int) -> Bool {
 }
 
 // Whether a clock is in the tree, and isn't the real clock.
-spec fn is_linked(tree: Tree, roster: Roster, clock: ClockId) -> Bool {
+spec fn has_a_parent(tree: Tree, roster: Roster, clock: ClockId) -> Bool {
   roster.node(clock) is some(node) and tree.shape.link(node) is not none
 }
 

@@ -86,11 +86,11 @@ fn Timeline.restart_with_time(edit self, timer: TimerId, delay: Time) -> Bool fa
   claim if succeeds and not result { identical(self, old self) }
 
   if delay.compare(0s) < 0 { fail Problem.in_the_past }
-  waiting = @timers.get(timer.serial) else return false
-  (clock, ticket) = (waiting.clock, waiting.ticket)
+  found = @timers.get(timer.serial) else return false
+  (clock, ticket) = (found.clock, found.ticket)
   due = @reading_after(clock, delay)
-  turn = @next_serial
-  @next_serial += 1
+  turn = @next_turn
+  @next_turn += 1
   @tree.change_timer(clock, ticket, Deadline { due, turn, serial: timer.serial })
   true
 }
@@ -118,10 +118,10 @@ pub fn Timeline.time_left(self, timer: TimerId) -> Time? {
     result is none
   }
 
-  waiting = try @timers.get(timer.serial)
-  due = @tree.deadline(proof_only(timer.serial), waiting.clock, waiting.ticket).due
-  reading = @tree.reading(waiting.clock, @now)
-  spec exact = @tree.shape.reading(waiting.clock, @now.value())
+  found = try @timers.get(timer.serial)
+  due = @tree.deadline(proof_only(timer.serial), found.clock, found.ticket).due
+  reading = @tree.reading(found.clock, @now)
+  spec exact = @tree.shape.reading(found.clock, @now.value())
   left = due.sub(reading)
   proof subtracts_alike(due.value(), due.value(), reading.value(), exact)
   left
@@ -147,8 +147,8 @@ fn Timeline.add_timer(edit self, clock: NodeId, take due: Time, take item: Item)
 
   claim @has_added(old self, result, item), @waits_until(result, @clock_at(clock), due)
 
-  serial = @next_serial
-  @next_serial += 1
+  serial = @next_turn
+  @next_turn += 1
   ticket = @tree.add_timer(clock, Deadline { due, turn: serial, serial })
   @timers[serial] = Timer { item, clock, ticket }
   TimerId { serial }

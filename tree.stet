@@ -22,8 +22,8 @@ pub type Node { dial: Dial, queue: Queue = Queue(), ticket: Ticket? = none }
 
 pub type NodeId = Id<Node>
 
-// Where a timer waits, the reading that it waits for, and its turn among timers that are due
-// together.
+// What claims know of a timer: where its own Deadline is queued, and that deadline's reading and
+// turn. It isn't stored.
 pub data Alarm { clock: NodeId, ticket: Ticket, due: Time, turn: Int }
 
 // The root reads real time. The claims are about `shape` and `alarms`, and `is_valid` ties those to
@@ -138,10 +138,7 @@ internal fn Tree.deadline(
   clock: NodeId,
   ticket: Ticket,
 ) -> read Deadline {
-  proved require @is_valid()
-  proved require @alarms.get(serial) is some(alarm)
-    and alarm.clock == clock
-    and alarm.ticket == ticket
+  proved require @is_valid(), @has_timer_at(serial, clock, ticket)
 
   claim @alarms.get(serial)?.due == result.due
 
@@ -236,7 +233,7 @@ internal fn Tree.move(edit self, id: NodeId, parent: NodeId, take dial: Dial) {
   @shape = proof_only(@shape.with_link(id, Link { parent, dial }))
   @clocks.at(id).dial = dial
   @children.put(parent, id)
-  prove @is_linked()
+  prove @matches_shape()
   prove every other: NodeId {
     @ticket(other) == before.ticket(other) and @front(other) == before.front(other)
   }
@@ -300,10 +297,7 @@ internal fn Tree.add_timer(edit self, clock: NodeId, take deadline: Deadline) ->
 
 // Gives a waiting timer a new deadline on the same clock.
 internal fn Tree.change_timer(edit self, clock: NodeId, ticket: Ticket, take deadline: Deadline) {
-  proved require @is_valid()
-  proved require @alarms.get(deadline.serial) is some(alarm)
-    and alarm.clock == clock
-    and alarm.ticket == ticket
+  proved require @is_valid(), @has_timer_at(deadline.serial, clock, ticket)
 
   spec changed = Alarm { clock, ticket, due: (old deadline).due, turn: (old deadline).turn }
 
@@ -322,10 +316,7 @@ internal fn Tree.remove_timer(
   clock: NodeId,
   ticket: Ticket,
 ) -> Time {
-  proved require @is_valid()
-  proved require @alarms.get(serial) is some(alarm)
-    and alarm.clock == clock
-    and alarm.ticket == ticket
+  proved require @is_valid(), @has_timer_at(serial, clock, ticket)
 
   claim @is_valid(), identical(@shape, old @shape)
   claim identical(@alarms, (old @alarms).without(serial)), (old @alarms).get(serial)?.due == result
@@ -502,7 +493,7 @@ fn Tree.update_parent(edit self, id: NodeId, parent: NodeId) -> Bool {
 }
 
 // Returns the first deadline at or beneath this clock, in its parent's time. A clock that isn't
-// running has none, which is how it holds back every timer beneath it.
+// running has none, which is how it stops every timer beneath it.
 fn Node.deadline_for_parent(self) -> Deadline? {
   claim stands_for(result, @queue.front(), @dial)
 
@@ -512,7 +503,7 @@ fn Node.deadline_for_parent(self) -> Deadline? {
 
 // Lists a clock and the clocks above it, leaving out the root.
 fn Tree.path_up(self, start: NodeId) -> List<NodeId> {
-  proved require @is_linked(), @shape.has(start)
+  proved require @matches_shape(), @shape.has(start)
 
   claim @shape.is_path(result, start, @root)
   claim every top: NodeId {

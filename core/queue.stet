@@ -3,10 +3,10 @@
 import ./units { Time }
 
 // A timer, by its serial number, and when it's due on the clock that owns the queue. `turn` is its
-// place in the order that the timers were set.
+// place in the order that the timers were set or last restarted.
 pub data Deadline { due: Time, turn: Int, serial: Int }
 
-// Of two timers that are due together, the one that was set first comes first.
+// Of two timers that are due together, the one with the earlier turn comes first.
 fn Deadline.is_before(self, other: Deadline) -> Bool {
   claim result == precedes(self, other)
 

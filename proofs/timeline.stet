@@ -2,8 +2,8 @@
 
 part of nestedclocks
 
-proof fn held_clocks_stop<Item: Owned>(timeline: Timeline<Item>, clock: ClockId) {
-  claim if timeline.is_held(clock) { not timeline.runs(clock) }
+proof fn a_pause_stops_the_clock<Item: Owned>(timeline: Timeline<Item>, clock: ClockId) {
+  claim if timeline.is_under_a_pause(clock) { not timeline.runs(clock) }
 
   prove every top: ClockId {
     if timeline.is_within(clock, top) and timeline.setting(top)?.is_paused == true {
@@ -22,9 +22,9 @@ proof fn clocks_follow<Item: Owned>(after: Timeline<Item>, before: Timeline<Item
   shape = after.tree.shape
   (start, end) = (before.now.value(), after.now.value())
   prove every clock: ClockId {
-    if after.is_held(clock) { after.reads(clock).equals(before.reads(clock)) }
+    if after.is_under_a_pause(clock) { after.reads(clock).equals(before.reads(clock)) }
   } by {
-    held_clocks_stop(after, clock)
+    a_pause_stops_the_clock(after, clock)
     reads_in_order(shape, after.node(clock), end, start)
   }
 

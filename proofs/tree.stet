@@ -8,12 +8,12 @@ pub spec fn Tree.is_valid(self) -> Bool {
 
 // What holds even partway through a change, before the queues above it have been updated.
 spec fn Tree.is_consistent(self) -> Bool {
-  @is_linked() and @holds_every_timer() and @holds_every_ticket() and @holds_nothing_else()
+  @matches_shape() and @holds_every_timer() and @holds_every_ticket() and @holds_nothing_else()
 }
 
 // The clocks, their parents and their dials are those of `shape`, and the root's dial runs at
 // speed 1.
-spec fn Tree.is_linked(self) -> Bool {
+spec fn Tree.matches_shape(self) -> Bool {
   @shape.root == @root
     and (@clocks.get(@root) is some(top) and top.dial.speed.is_normal() and not top.dial.is_paused)
     and (every id: NodeId { @clocks.has(id) == @shape.has(id) })
@@ -93,6 +93,11 @@ spec fn Tree.ticket(self, id: NodeId) -> Ticket? { (try @clocks.get(id)).ticket 
 
 spec fn Tree.means_the_same_as(self, other: Tree) -> Bool {
   identical(@shape, other.shape) and identical(@alarms, other.alarms)
+}
+
+// Whether this timer is waiting on `clock`, with this ticket in its queue.
+pub spec fn Tree.has_timer_at(self, serial: Int, clock: NodeId, ticket: Ticket) -> Bool {
+  @alarms.get(serial) is some(alarm) and alarm.clock == clock and alarm.ticket == ticket
 }
 
 // Whether this timer is waiting on `top`, or on a clock beneath it.
