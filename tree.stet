@@ -26,6 +26,9 @@ pub type NodeId = Id<Node>
 // turn. It isn't stored.
 pub data Alarm { clock: NodeId, ticket: Ticket, due: Time, turn: Int }
 
+// Puts the timers of clocks that are being removed in order. It sorts by turn, which comes first.
+data SortKey is Ordered { turn: Int, serial: Int }
+
 // The root reads real time. The claims are about `shape` and `alarms`, and `is_valid` ties those to
 // the rest.
 pub type Tree {
@@ -271,7 +274,7 @@ internal fn Tree.remove(edit self, top: NodeId) -> (List<NodeId>, List<Int>) {
   var timers = queued
   timers.sort()
   timers.dedup()
-  (removed, timers.map(((_, serial)) => serial))
+  (removed, timers.map(timer => timer.serial))
 }
 
 internal fn Tree.add_timer(edit self, clock: NodeId, take deadline: Deadline) -> Ticket {
@@ -345,9 +348,9 @@ fn Tree.withdraw(edit self, id: NodeId) -> NodeId {
   parent
 }
 
-// Drops a clock and all that's beneath it. Returns them, and the turn and serial number of each
-// deadline in their queues.
-fn Tree.prune(edit self, top: NodeId) -> (List<NodeId>, List<(Int, Int)>) {
+// Drops a clock and all that's beneath it. Returns them, and a key for each deadline in their
+// queues.
+fn Tree.prune(edit self, top: NodeId) -> (List<NodeId>, List<SortKey>) {
   proved require @is_consistent(), @shape.link(top) is not none
   proved require @ticket(top) is none, @queues_are_within(top)
 
@@ -357,17 +360,17 @@ fn Tree.prune(edit self, top: NodeId) -> (List<NodeId>, List<(Int, Int)>) {
   }
 
   claim every id: NodeId { result.0.has(id) == (old @shape).is_within(id, top) }
-  claim every timer in result.1 { (old self).has_turn_within(timer.0, timer.1, top) }
+  claim every timer in result.1 { (old self).has_turn_within(timer.turn, timer.serial, top) }
   claim every serial: Int {
     if (old @alarms).get(serial) is some(alarm) and (old @shape).is_within(alarm.clock, top) {
-      result.1.has((alarm.turn, serial)) and @alarms.get(serial) is none
+      result.1.has(SortKey { turn: alarm.turn, serial }) and @alarms.get(serial) is none
     } else {
       @alarms.get(serial) == (old @alarms).get(serial)
     }
   }
 
   _ = @children.remove_member(top)
-  var doomed: List<NodeId> = [top], removed = List<NodeId>(), timers = List<(Int, Int)>()
+  var doomed: List<NodeId> = [top], removed = List<NodeId>(), timers = List<SortKey>()
   while doomed.pop() is some(id) {
     // A clock beneath `top` is gone, is doomed or still hangs from its parent. No other is touched.
     invariant every other in doomed { @shape.is_within(other, top) }
@@ -402,10 +405,10 @@ fn Tree.prune(edit self, top: NodeId) -> (List<NodeId>, List<(Int, Int)>) {
     }
 
     // `timers` has only timers from beneath `top`, and all those of the clocks that are gone.
-    invariant every timer in timers { (old self).has_turn_within(timer.0, timer.1, top) }
+    invariant every timer in timers { (old self).has_turn_within(timer.turn, timer.serial, top) }
     invariant every serial: Int {
       if @alarms.get(serial) is some(alarm) and not @clocks.has(alarm.clock) {
-        timers.has((alarm.turn, serial))
+        timers.has(SortKey { turn: alarm.turn, serial })
       }
     }
 
@@ -417,11 +420,11 @@ fn Tree.prune(edit self, top: NodeId) -> (List<NodeId>, List<(Int, Int)>) {
       invariant every timer in listed { timers.has(timer) }
       invariant every done in 0..at {
         deadline = node.queue.entries[done].deadline
-        timers.has((deadline.turn, deadline.serial))
+        timers.has(SortKey { turn: deadline.turn, serial: deadline.serial })
       }
 
       prove (old self).held(id, entry.ticket) == entry.deadline
-      timers.push((entry.deadline.turn, entry.deadline.serial))
+      timers.push(SortKey { turn: entry.deadline.turn, serial: entry.deadline.serial })
     }
   }
 
