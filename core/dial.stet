@@ -1,6 +1,6 @@
 // How one clock's reading follows its parent's.
 
-import ./fraction { Fraction }
+import ./fraction { Fraction, compares_alike }
 import ./ratio { Ratio }
 import ./units { Speed, Time }
 
@@ -72,6 +72,26 @@ pub proof fn shows_in_order(dial: Dial, a: Fraction, b: Fraction) {
   prove scale > 0 and dial.rate().top >= 0
   prove x.top * y.bottom - y.top * x.bottom
     == scale * dial.rate().top * (a.top * b.bottom - b.top * a.bottom)
+}
+
+// A deadline that's put in the parent's time is neither early nor late: the parent is before, at or
+// past it just when this clock is before, at or past the original. No other proof needs this. A
+// Timeline's claims say it up to the deadline, since they never let a clock get past one.
+pub proof fn deadline_is_on_time(dial: Dial, due: Time, parent: Time) {
+  claim if dial.parent_at(due) returns found and dial.reading_at(parent) returns reading {
+    if found is some(parent_due) {
+      parent.compare(parent_due) == reading.compare(due)
+    } else {
+      not dial.is_running()
+    }
+  }
+
+  if dial.parent_at(due) is some(parent_due) {
+    shown = dial.shows(parent.value())
+    shows_in_order(dial, parent.value(), parent_due.value())
+    compares_alike(dial.shows(parent_due.value()), due.value(), shown)
+    compares_alike(dial.reading_at(parent).value(), shown, due.value())
+  }
 }
 
 // What a dial shows doesn't depend on how its parent's reading is written.
