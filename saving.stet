@@ -186,3 +186,23 @@ fn read_items<Item: Owned>(
 
   Timeline { now, real_clock, tree, roster, next_clock, timers, next_turn }
 }
+
+// The claims above are written in terms of these definitions, which are never compiled.
+
+// Whether the clocks of a timeline that's being restored are in order so far.
+spec fn is_sound(tree: Tree, roster: Roster, next_clock: Int) -> Bool {
+  tree.is_valid()
+    and roster.node(first_clock) == tree.root
+    and names_every_clock(roster, tree, next_clock)
+}
+
+// Whether a clock is in the tree, and isn't the real clock.
+spec fn has_a_parent(tree: Tree, roster: Roster, clock: ClockId) -> Bool {
+  roster.node(clock) is some(node) and tree.shape.link(node) is not none
+}
+
+spec fn has_parents_of(tree: Tree, before: Tree) -> Bool {
+  tree.root == before.root and tree.shape.root == before.shape.root and every node: NodeId {
+    tree.shape.link(node)?.parent == before.shape.link(node)?.parent
+  }
+}

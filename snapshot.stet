@@ -4,7 +4,7 @@ import json
 import ./core/dial { Dial }
 import ./core/units { Speed, Time }
 import ./ids { ClockId, TimerId }
-import ./refusals { RestoreProblem }
+import ./refusals { Damage, RestoreProblem }
 
 const heading = "nestedclocks save "
 const version = "1"
@@ -44,24 +44,68 @@ internal fn Snapshot.write(self) -> Text {
   text
 }
 
-// Checks only the form of the text, and not that it describes a lawful timeline.
+// Checks only the form of the text, and not that it describes a lawful timeline. The first of these
+// steps to refuse it gives the reason.
 internal fn Snapshot.read(save: [u8]) -> Snapshot fails RestoreProblem {
-  // Only the first line is decoded at first, since another version needn't be text.
+  check_version(save)
+  {
+    text = decode(save)
+    lines = lines_before_end(text)
+    read_lines(lines)
+  } catch damage {
+    fail RestoreProblem.damaged(damage)
+  }
+}
+
+// This decodes only the first line, since another version needn't be text.
+fn check_version(save: [u8]) fails RestoreProblem {
   (first_line, _) = save.cut('\n')
   named = read_version(first_line) else fail RestoreProblem.damaged(:not_a_save)
 
   // With nothing after it, the version itself may have been cut.
   if named != version and save.trim_end().has('\n') { fail RestoreProblem.unknown_version(named) }
-  text = save.utf8()
-    else fail RestoreProblem.damaged(if is_cut_in_an_item(save) { :cut_short } else { :not_a_save })
+}
 
-  lines = text.trim_end().lines()
-  if lines.size < 4 or lines.last() != "end" { fail RestoreProblem.damaged(:cut_short) }
+fn read_version(line: [u8]) -> Text? {
+  text = (try line.utf8()).trim_prefix(byte_order_mark)
+  [named] = (try text.strip_prefix(heading)).words().list() else return none
+  named
+}
+
+fn decode(save: [u8]) -> Str fails Damage {
+  if save.utf8() is some(text) { return text }
+  fail if is_cut_in_an_item(save) { Damage.cut_short } else { Damage.not_a_save }
+}
+
+// Whether these bytes are text that stops inside an item's quotes, perhaps partway through a
+// character. The rest of a save is ASCII, so a cut anywhere else leaves whole characters.
+fn is_cut_in_an_item(save: [u8]) -> Bool {
+  text = save.trim_partial_char().utf8() else return false
+  (_, some(last_line)) = text.cut_last('\n') else return false
+  (_, some(item)) = last_line.cut('"') else return false
+
+  // A character could come next just if a closing quote would make this a whole JSON string. That
+  // rules out an item that has already closed, and one that stops in the middle of an escape.
+  json.try_decode<Text>("\"{item}\"") is not none
+}
+
+// Returns at least the version's line, the time's and the counts'.
+fn lines_before_end(text: Str) -> List<Str> fails Damage {
+  claim if succeeds { result.size >= 3 }
+
+  var lines = text.trim_end().lines()
+  if lines.pop() != "end" or lines.size < 3 { fail Damage.cut_short }
+  lines
+}
+
+fn read_lines(lines: [Str]) -> Snapshot fails Damage {
+  require lines.size >= 3
+
   now = read_now(lines[1]) else fail bad_line(1)
   (next_clock, next_turn) = read_counts(lines[2]) else fail bad_line(2)
   var clocks = List<SavedClock>(), timers = List<SavedTimer>()
-  for at in 3..lines.size - 1 {
-    if lines[at].has('"') {
+  for at in 3..lines.size {
+    if is_timer_line(lines[at]) {
       timers.push(read_timer(lines[at]) else fail bad_line(at))
     } else {
       clocks.push(read_clock(lines[at]) else fail bad_line(at))
@@ -71,22 +115,11 @@ internal fn Snapshot.read(save: [u8]) -> Snapshot fails RestoreProblem {
   Snapshot { now, next_clock, next_turn, clocks, timers }
 }
 
-fn bad_line(index: Size) -> RestoreProblem { :damaged(:bad_line(index + 1)) }
+fn bad_line(index: Size) -> Damage { :bad_line(index + 1) }
 
-fn read_version(line: [u8]) -> Text? {
-  text = (try line.utf8()).trim_prefix(byte_order_mark)
-  [named] = (try text.strip_prefix(heading)).words().list() else return none
-  named
-}
-
-// Whether these bytes are text that stops inside an item's quotes, perhaps partway through a
-// character. The rest of a save is ASCII, so a cut anywhere else leaves whole characters.
-fn is_cut_in_an_item(save: [u8]) -> Bool {
-  text = save.trim_partial_char().utf8() else return false
-  (_, some(last_line)) = text.cut_last('\n') else return false
-  (_, some(item)) = last_line.cut('"') else return false
-  json.try_decode<Text>("\"{item}\"") is not none
-}
+// Clocks and timers may come in any order. Only an item is quoted, and every timer has one, so this
+// tells them apart without splitting the line into words.
+fn is_timer_line(line: Str) -> Bool { line.has('"') }
 
 fn read_now(line: Str) -> Time? {
   ["now", now] = line.words().list() else return none

@@ -294,21 +294,3 @@ spec fn Timeline.keeps_pauses_since(self, before: Timeline<Item>) -> Bool {
 spec fn Timeline.is_under_a_pause(self, clock: ClockId) -> Bool {
   any top: ClockId { @is_within(clock, top) and @setting(top)?.is_paused == true }
 }
-
-// Whether the clocks of a timeline that's being restored are in order so far.
-spec fn is_sound(tree: Tree, roster: Roster, next_clock: Int) -> Bool {
-  tree.is_valid()
-    and roster.node(first_clock) == tree.root
-    and names_every_clock(roster, tree, next_clock)
-}
-
-// Whether a clock is in the tree, and isn't the real clock.
-spec fn has_a_parent(tree: Tree, roster: Roster, clock: ClockId) -> Bool {
-  roster.node(clock) is some(node) and tree.shape.link(node) is not none
-}
-
-spec fn has_parents_of(tree: Tree, before: Tree) -> Bool {
-  tree.root == before.root and tree.shape.root == before.shape.root and every node: NodeId {
-    tree.shape.link(node)?.parent == before.shape.link(node)?.parent
-  }
-}
