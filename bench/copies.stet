@@ -1,17 +1,13 @@
 // Times a minute of copies for rollback, one for each frame, of a timeline that has one timer left.
 
 import nestedclocks { Timeline }
+import ./common { restore, save, timed }
 
-fn time_copies(name: Str, timeline: Timeline<Int>) -> Duration {
-  start = Clock.monotonic()
+fn make_copies(timeline: Timeline<Int>) {
   for _ in 0..3600 {
     var copied = copy timeline
     if copied.advance(1s).size != 1 { panic("the copy lost its timer") }
   }
-
-  taken = Clock.monotonic() - start
-  Console.print("{name}: {taken.ms()} ms")
-  taken
 }
 
 fn after_busy_moment(timers: Int, clocks: Int) -> Timeline<Int> {
@@ -30,10 +26,11 @@ fn main() {
   for (timers, clocks) in [(0, 0), (1_000_000, 0), (0, 300_000)] {
     timeline = after_busy_moment(timers, clocks)
     name = "after {timers} timers and {clocks} clocks"
-    if not Env.args().is_empty() { _ = time_copies(name, timeline) }
-    restored = Timeline<Int>.restore(timeline.save(item => "{item}"), text => text.to_int())
+    if not Env.args().is_empty() { _ = timed(name, () => make_copies(timeline)) }
+    restored = restore(save(timeline))
+    (_, taken) = timed("{name}, restored", () => make_copies(restored))
 
     // They take a few milliseconds.
-    if time_copies("{name}, restored", restored) > 1s { panic("restoring didn't make them quick") }
+    if taken > 1s { panic("restoring didn't make them quick") }
   }
 }

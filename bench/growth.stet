@@ -2,10 +2,9 @@
 // runs for an hour, acting only after whole frames, and checks that its times stay short. Given a
 // number of minutes, each runs for that long the slow way.
 
-import nestedclocks { ClockId, Due, Speed, Time, Timeline }
+import nestedclocks { ClockId, Due, Speed, Timeline }
 import random
-
-const frame = Time.seconds(1, 60)
+import ./common { frame, save, timed }
 
 // What a game does when a timer comes out.
 type Kind = hasted_actors | drifting_clocks | moving_clocks
@@ -77,24 +76,24 @@ fn Game.play(edit self, minutes: Int, at_timers: Bool) -> Int {
     @new_speeds.clear()
   }
 
-  @timeline.save(item => "{item}").size
+  save(@timeline).size
+}
+
+fn Game.play_an_hour(edit self) {
+  early_size = @play(1, at_timers: false)
+
+  // Ids and whole seconds do gain a few digits.
+  if @play(59, at_timers: false) > early_size * 5 / 4 { panic("the times grew") }
 }
 
 fn main() {
   slow_minutes = Env.args().first()?.to_int()
   for kind in Kind.all {
     var game = Game.new(kind)
-    start = Clock.monotonic()
     if slow_minutes is some(minutes) {
-      _ = game.play(minutes, at_timers: true)
+      _ = timed("{kind}", () => game.play(minutes, at_timers: true))
     } else {
-      early_size = game.play(1, at_timers: false)
-
-      // Ids and whole seconds do gain a few digits.
-      if game.play(59, at_timers: false) > early_size * 5 / 4 { panic("the times grew") }
+      _ = timed("{kind}", () => game.play_an_hour())
     }
-
-    Console.print("{kind}: {(Clock.monotonic() - start).ms()} ms")
-    _ = Stdout.flush()
   }
 }

@@ -1,10 +1,9 @@
 // Restarts timers at full size, and prints how long that takes. Given a number of heartbeats, it
 // only runs a watchdog, so that a script can see what memory that takes.
 
-import nestedclocks { ClockId, Speed, Time, Timeline }
+import nestedclocks { Time, Timeline }
 import random
-
-const frame = Time.seconds(1, 60)
+import ./common { add_tree, frame, restore, save, timed }
 
 // Returns the real time at which the watchdog comes out, once its heartbeats have stopped.
 fn watchdog(heartbeats: Int) -> Time {
@@ -25,30 +24,25 @@ fn watchdog(heartbeats: Int) -> Time {
 // setting them. Returns the items in the order that they come out of a save of that.
 fn many_timers(by_restarting: Bool) -> List<Int> {
   var timeline = Timeline<Int>.new(), rng = random.new(1)
-  var clocks: List<ClockId> = [timeline.add_clock(timeline.real_clock)]
-  for at in 1..10_000 {
-    speed = Speed.of(1 + rng.below(8), 1 + rng.below(8))
-    clocks.push(timeline.add_clock(clocks[(at - 1) / 10], speed))
-  }
-
+  clocks = add_tree(edit timeline, edit rng, 10_000)
   var timers = List.filled_by(1_000_000, item => {
     timeline.set_timer(clocks[item % clocks.size], rng.below(60) * 1s, item)
   })
 
-  start = Clock.monotonic()
-  for _ in 0..1_000_000 {
-    (item, delay) = (rng.below(timers.size), rng.below(60) * 1s)
-    if by_restarting {
-      if not timeline.restart(timers[item], delay) { panic("a timer was lost") }
-    } else {
-      if timeline.cancel(timers[item]) != item { panic("a timer was lost") }
-      timers[item] = timeline.set_timer(clocks[item % clocks.size], delay, item)
-    }
-  }
-
   name = if by_restarting { "restarted" } else { "canceled and set" }
-  Console.print("a million timers {name}: {(Clock.monotonic() - start).ms()} ms")
-  var restored = Timeline<Int>.restore(timeline.save(item => "{item}"), text => text.to_int())
+  _ = timed("a million timers {name}", () => {
+    for _ in 0..1_000_000 {
+      (item, delay) = (rng.below(timers.size), rng.below(60) * 1s)
+      if by_restarting {
+        if not timeline.restart(timers[item], delay) { panic("a timer was lost") }
+      } else {
+        if timeline.cancel(timers[item]) != item { panic("a timer was lost") }
+        timers[item] = timeline.set_timer(clocks[item % clocks.size], delay, item)
+      }
+    }
+  })
+
+  var restored = restore(save(timeline))
   restored.advance(5s).map(due => due.item) + restored.remove_clock(clocks[0])
 }
 

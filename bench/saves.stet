@@ -1,25 +1,16 @@
 // Saves and restores at full size, and prints how long that takes.
 
-import nestedclocks { ClockId, Speed, Timeline }
+import nestedclocks { Speed, Timeline }
 import random
+import ./common { add_tree, restore, save, timed }
 
 // The loads take a few seconds at most. This only catches a cost that grows too fast.
 const time_limit = 60s
 
-fn save(timeline: Timeline<Int>) -> Text { timeline.save(item => "{item}") }
-
-fn restore(text: Str) -> Timeline<Int> { Timeline<Int>.restore(text, item => item.to_int()) }
-
 fn round_trip(name: Str, timeline: Timeline<Int>) -> Timeline<Int> {
-  start = Clock.monotonic()
-  text = save(timeline)
-  saved_at = Clock.monotonic()
-  restored = restore(text)
-  end = Clock.monotonic()
-  Console.print(
-    "{name}: {text.size} bytes, saved in {(saved_at - start).ms()} ms, restored in {(end - saved_at).ms()} ms"
-  )
-  if end - start > time_limit { panic("that took too long") }
+  (text, saving) = timed("saving {name}", () => save(timeline))
+  (restored, restoring) = timed("restoring its {text.size} bytes", () => restore(text))
+  if saving + restoring > time_limit { panic("that took too long") }
   if save(restored) != text { panic("saving again gave different text") }
   restored
 }
@@ -35,12 +26,7 @@ fn check_releases(edit original: Timeline<Int>, edit restored: Timeline<Int>, co
 
 fn many_timers() {
   var timeline = Timeline<Int>.new(), rng = random.new(1)
-  var clocks: List<ClockId> = [timeline.add_clock(timeline.real_clock)]
-  for at in 1..10_000 {
-    speed = Speed.of(1 + rng.below(8), 1 + rng.below(8))
-    clocks.push(timeline.add_clock(clocks[(at - 1) / 10], speed))
-  }
-
+  clocks = add_tree(edit timeline, edit rng, 10_000)
   _ = timeline.advance(1s)
   for item in 0..1_000_000 {
     _ = timeline.set_timer(clocks[rng.below(clocks.size)], rng.below(60_000) * 1ms, item)
