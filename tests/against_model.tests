@@ -2,6 +2,7 @@
 
 import nestedclocks { ClockId, Divisor, Due, Numerator, Problem, Speed, Time, TimerId, Timeline }
 import random
+import ./helpers { clock_id, timer_id }
 import ./model { Fraction, Model, ModelClock, ModelTimer }
 
 type Action =
@@ -196,6 +197,23 @@ test "a timeline agrees with the model, with numbers of any size" (steps: List<S
   play(steps)
 }
 
+// `tops` and `bottoms` say how many of the lowest numerators and denominators to draw from.
+fn draw_steps(
+  edit rng: random.Rng,
+  count: Int,
+  actions: [Action],
+  tops: Int,
+  bottoms: Int,
+) -> List<Step> {
+  List.filled_by(count, _ => Step {
+    action: actions[rng.below(actions.size)],
+    pick: u8(rng.below(256)),
+    other: u8(rng.below(256)),
+    top: rng.below(tops),
+    bottom: if bottoms == 1 { 1 } else { 1 + rng.below(bottoms) },
+  })
+}
+
 // Generated lists are short, and their numbers seldom tie. So these runs are long, use small
 // numbers, and add more than they take away.
 fn busy_steps(edit rng: random.Rng, count: Size) -> List<Step> {
@@ -209,13 +227,7 @@ fn busy_steps(edit rng: random.Rng, count: Size) -> List<Step> {
     :release_next,
   ]
   actions = Action.all.list() + common + common
-  List.filled_by(count, _ => Step {
-    action: actions[rng.below(actions.size)],
-    pick: u8(rng.below(256)),
-    other: u8(rng.below(256)),
-    top: rng.below(7),
-    bottom: 1 + rng.below(3),
-  })
+  draw_steps(edit rng, count, actions, tops: 7, bottoms: 3)
 }
 
 test "a timeline agrees with the model through long, busy runs" {
@@ -228,13 +240,7 @@ test "a timeline agrees with the model through a long run of huge numbers" {
   var rng = random.new(1)
   common: List<Action> = [:add_clock, :set_speed, :set_timer, :advance, :release_next]
   actions = Action.all.list() + common + common
-  play(List.filled_by(250, _ => Step {
-    action: actions[rng.below(actions.size)],
-    pick: u8(rng.below(256)),
-    other: u8(rng.below(256)),
-    top: rng.below(1 << 55),
-    bottom: 1 + rng.below(1 << 55),
-  }))
+  play(draw_steps(edit rng, 250, actions, tops: 1 << 55, bottoms: 1 << 55))
 }
 
 test "a restored timeline goes on as the original does, with numbers of any size" (
@@ -258,13 +264,7 @@ fn restarting_steps(edit rng: random.Rng) -> List<Step> {
     (30, [:restart, :restart, :release_next, :release_next, :resume]),
     (6, [:remove_clock, :advance]),
   ]
-  phases.flat_map(((count, actions)) => List.filled_by(count, _ => Step {
-    action: actions[rng.below(actions.size)],
-    pick: u8(rng.below(256)),
-    other: u8(rng.below(256)),
-    top: rng.below(4),
-    bottom: 1,
-  }))
+  phases.flat_map(((count, actions)) => draw_steps(edit rng, count, actions, tops: 4, bottoms: 1))
 }
 
 test "restarted timers agree with the model, also across saves" {
@@ -307,8 +307,8 @@ test "a save that's written by hand is refused just if it's unlawful, and else k
     return
   }
 
-  clocks = List.filled_by(model.clocks.size, at => ClockId.read("clock-{at}") else panic("an id"))
-  timers = List.filled_by(model.timers.size, at => TimerId.read("timer-{at}") else panic("an id"))
+  clocks = List.filled_by(model.clocks.size, at => clock_id("clock-{at}"))
+  timers = List.filled_by(model.timers.size, at => timer_id("timer-{at}"))
   var pair = Pair { timeline: restore(save), model, clocks, timers }
   pair.expect_agreement()
   for step in busy_steps(edit rng, 20) { pair.play(step) }

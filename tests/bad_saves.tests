@@ -1,7 +1,7 @@
 // Saves that have been edited or cut short.
 
-import nestedclocks { Damage, RestoreProblem, Speed, Time, TimerId, Timeline }
-import ./helpers { restored, run, saved, slow_motion }
+import nestedclocks { Damage, RestoreProblem, Speed, Time, Timeline }
+import ./helpers { restored, run, saved, slow_motion, timer_id }
 
 // tests/saving.tests shows the text that this starts from.
 fn edited(part: Str, by: Str) -> Text {
@@ -183,11 +183,10 @@ test "the highest counts that are accepted leave room for more ids" {
 }
 
 test "a refusal can be shown to a person" {
-  timer = TimerId.read("timer-2") else panic("that's a timer's id")
   problems: List<RestoreProblem> = [
     :unknown_version("2"),
     :damaged(:bad_line(4)),
-    :unreadable_item(timer),
+    :unreadable_item(timer_id("timer-2")),
   ]
   expect problems.map(problem => "{problem}") == [
     "the save's version, 2, is unknown",

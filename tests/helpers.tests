@@ -1,4 +1,4 @@
-import nestedclocks { AsTime, RestoreProblem, Speed, Timeline }
+import nestedclocks { AsTime, ClockId, RestoreProblem, Speed, TimerId, Timeline }
 
 // Advances, and lists each item that's released with its real time, as in "a@1s b@4/3s".
 pub fn run(edit timeline: Timeline<Text>, elapsed: any AsTime) -> Text {
@@ -10,6 +10,10 @@ pub fn saved(timeline: Timeline<Text>) -> Text { timeline.save(item => item) }
 pub fn restored(save: [u8]) -> Timeline<Text> fails RestoreProblem {
   Timeline<Text>.restore(save, text => text)
 }
+
+pub fn clock_id(text: Str) -> ClockId { ClockId.read(text) else panic("that isn't a clock's id") }
+
+pub fn timer_id(text: Str) -> TimerId { TimerId.read(text) else panic("that isn't a timer's id") }
 
 // World runs at 1/4, and Hero runs at 3 beneath it. Each has a timer, and a second has passed.
 pub fn slow_motion() -> Timeline<Text> {

@@ -1,7 +1,7 @@
 // Restarting a timer. test/large_restarts.py has the watchdog that's restarted a million times.
 
-import nestedclocks { Speed, Time, TimerId, Timeline }
-import ./helpers { restored, run, saved }
+import nestedclocks { Speed, Time, Timeline }
+import ./helpers { restored, run, saved, timer_id }
 
 test "a restarted timer waits for its new delay, and keeps its id" {
   var timeline = Timeline<Text>.new()
@@ -106,7 +106,7 @@ test "a restart uses up an id, as canceling and setting would, and that id refer
   expect timeline.restart(first, 2s)
   expect saved(timeline).lines()[2..]
     == ["next clock-1 timer-2", `timer-0 on clock-0 at 2s turn 1 "a"`, "end"]
-  skipped = TimerId.read("timer-1") else panic("that's a timer's id")
+  skipped = timer_id("timer-1")
   expect timeline.time_left(skipped) is none and timeline.cancel(skipped) is none
   expect not timeline.restart(skipped, 0s)
   expect "{timeline.set_timer(timeline.real_clock, 1s, "b")}" == "timer-2"

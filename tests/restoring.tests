@@ -1,11 +1,7 @@
 // A restored timeline goes on as the original would have.
 
 import nestedclocks { ClockId, Speed, Time, TimerId, Timeline }
-import ./helpers { restored, run, saved, slow_motion }
-
-fn clock_id(text: Str) -> ClockId { ClockId.read(text) else panic("that isn't a clock's id") }
-
-fn timer_id(text: Str) -> TimerId { TimerId.read(text) else panic("that isn't a timer's id") }
+import ./helpers { clock_id, restored, run, saved, slow_motion, timer_id }
 
 test "a restored timeline stands where the saved one stood" {
   var original = slow_motion()
