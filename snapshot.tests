@@ -1,33 +1,29 @@
-const sample = """
-  nestedclocks save 1
-  now 4/3s
-  next clock-4 timer-7
-  clock-1 beneath clock-3 speed 1/4 paused offset 250ms
-  clock-3 beneath clock-0 speed 3 unpaused offset -1.5s
-  timer-5 on clock-1 at 1s "é⏰ \\"end\\"\\nend"
-  end
-  """
+// Writing a save's lines, and reading them. tests/unreadable_saves.tests has the refusals that come
+// before that, and tests/edited_saves.tests those that come after.
+
+import ./tests/helpers { sample_save }
 
 test "a snapshot is written as the text that it was read from" {
-  snapshot = Snapshot.read(sample)
+  snapshot = Snapshot.read(sample_save)
   expect snapshot.timers.map(timer => timer.item) == ["é⏰ \"end\"\nend"]
-  expect snapshot.write() == sample
+  expect snapshot.write() == sample_save
 }
 
 test "a timer's turn is written only if it isn't the number in its id" {
-  with_turn = sample.replace("at 1s", "at 1s turn 6")
-  expect Snapshot.read(sample).timers[0].turn == 5 and Snapshot.read(with_turn).timers[0].turn == 6
+  with_turn = sample_save.replace("at 1s", "at 1s turn 6")
+  expect Snapshot.read(sample_save).timers[0].turn == 5
+    and Snapshot.read(with_turn).timers[0].turn == 6
   expect Snapshot.read(with_turn).write() == with_turn
 }
 
 test "any item is read back" (item: Text) {
-  var snapshot = Snapshot.read(sample)
+  var snapshot = Snapshot.read(sample_save)
   snapshot.timers[0].item = item
   expect Snapshot.read(snapshot.write()) == snapshot
 }
 
 test "so is one that has every character" {
-  var snapshot = Snapshot.read(sample)
+  var snapshot = Snapshot.read(sample_save)
   for code in 0..=0x10_ffff {
     if Char.of(u32(code)) is some(char) { snapshot.timers[0].item.push_char(char) }
   }
@@ -36,30 +32,9 @@ test "so is one that has every character" {
 }
 
 test "what an editor does to line breaks isn't damage" {
-  edited = each(sample + "\n", sample.replace("\n", "\r\n") + "\r\n", "\u{feff}" + sample)
-  expect Snapshot.read(edited).write() == sample
-}
-
-test "an unknown version is named, whatever follows it" {
-  named = each("0", "2", "10", "1.1", "99999999999999999999")
-  text = each(sample.replace("save 1", "save {named}"), "nestedclocks save {named}\nanything")
-  expect Snapshot.read(text) fails :unknown_version(found) and found == named
-}
-
-test "text that's cut at any byte is damaged, even in the middle of a character" {
-  size = each(0..sample.size)
-  expect Snapshot.read(sample.bytes[..size]) fails :damaged(damage)
-    and damage == if size <= heading.size { :not_a_save } else { :cut_short }
-}
-
-test "text that's cut in the middle of its version is damaged" {
-  expect Snapshot.read("nestedclocks save 2") fails :damaged(:cut_short)
-}
-
-test "other text isn't a save" {
-  expect Snapshot.read(each("", "soon", "nestedclocks save \nend", "end")) fails :damaged(
-    :not_a_save
-  )
+  edited =
+    each(sample_save + "\n", sample_save.replace("\n", "\r\n") + "\r\n", "\u{feff}" + sample_save)
+  expect Snapshot.read(edited).write() == sample_save
 }
 
 test "a line that can't be read is named" {
@@ -81,10 +56,11 @@ test "a line that can't be read is named" {
     ("\\nend", "\\q", 6),
     ("\nend", "\nend\nend", 7),
   )
-  expect Snapshot.read(sample.replace(good, bad)) fails :damaged(:bad_line(found)) and found == line
+  expect Snapshot.read(sample_save.replace(good, bad)) fails :damaged(:bad_line(found))
+    and found == line
 }
 
 test "half of a surrogate pair, which only an edit can put in an item, reads as JSON has it" {
-  snapshot = Snapshot.read(sample.replace("\\nend", "\\ud800"))
+  snapshot = Snapshot.read(sample_save.replace("\\nend", "\\ud800"))
   expect snapshot.timers[0].item == "é⏰ \"end\"\u{fffd}"
 }

@@ -25,3 +25,15 @@ pub fn slow_motion() -> Timeline<Text> {
   _ = timeline.advance(1s)
   timeline
 }
+
+// A save with a pause, a negative offset, a parent that's younger than its child, and an awkward
+// item.
+pub const sample_save = """
+  nestedclocks save 1
+  now 4/3s
+  next clock-4 timer-7
+  clock-1 beneath clock-3 speed 1/4 paused offset 250ms
+  clock-3 beneath clock-0 speed 3 unpaused offset -1.5s
+  timer-5 on clock-1 at 1s "é⏰ \\"end\\"\\nend"
+  end
+  """

@@ -1,6 +1,6 @@
-// Saves that have been edited or cut short.
+// Saves whose lines have been edited.
 
-import nestedclocks { Damage, RestoreProblem, Speed, Time, Timeline }
+import nestedclocks { Damage, RestoreProblem, Timeline }
 import ./helpers { restored, run, saved, slow_motion, timer_id }
 
 // tests/saving.tests shows the text that this starts from.
@@ -8,89 +8,6 @@ fn edited(part: Str, by: Str) -> Text {
   save = saved(slow_motion())
   expect save.count(part) == 1
   save.replace(part, by)
-}
-
-test "a version that doesn't exist is refused for that" {
-  expect restored(edited("save 1", "save 2")) fails :unknown_version("2")
-}
-
-test "a save that's cut short anywhere is damaged" {
-  save = saved(slow_motion())
-  expect restored(save[..each(0..save.size)]) fails :damaged(_)
-}
-
-fn save_of(items: [Text]) -> Text {
-  var timeline = Timeline<Text>.new()
-  for item in items { _ = timeline.set_timer(timeline.real_clock, 1s, item) }
-  saved(timeline)
-}
-
-const never_utf8: [u8] = [0xff]
-
-test "an unknown version is named, though later bytes aren't UTF-8" {
-  save = each(
-    concat(["nestedclocks save 2\n", never_utf8, "\nend"]),
-    concat(["\u{feff}nestedclocks save 2\r\n", never_utf8, "\r\nend"]),
-    concat(["nestedclocks save 2\nnow ", "é".bytes[..1]]),
-  )
-  expect restored(save) fails :unknown_version("2")
-}
-
-test "a save that's cut in the middle of a character is cut short" {
-  save = save_of(["café ⏰"])
-  expect restored(save.bytes[..each(20..save.size)]) fails :damaged(:cut_short)
-}
-
-test "other bytes that aren't UTF-8 aren't a save" {
-  var spoiled = copy save_of(["café ⏰"]).bytes
-  spoiled[spoiled.find_bytes("café") else panic("that's the item")] = 0xff
-  byte_order_mark: List<u8> = [0xff, 0xfe]
-  save = each(spoiled, byte_order_mark, concat(["nestedclocks save ", never_utf8, "\nend"]))
-  expect restored(save) fails :damaged(:not_a_save)
-}
-
-type Short = Text where it.size <= 20
-
-test "a save that's only cut is cut short, whatever its items hold" (text: Short, char: Char) {
-  save = save_of([text, "{char}{text}{char}", "\\é\"⏰ 🕰"])
-  for size in "nestedclocks save 1".size..save.size {
-    expect restored(save.bytes[..size]) fails :damaged(:cut_short)
-  }
-}
-
-test "an unknown version is named if any bytes but white space follow" (rest: List<u8>) {
-  first_line = each("nestedclocks save 2\n", "\u{feff}nestedclocks save 2\r\n")
-  expected: RestoreProblem = if rest.trim().is_empty() {
-    :damaged(:cut_short)
-  } else {
-    :unknown_version("2")
-  }
-
-  expect restored(concat([first_line, rest])) fails problem and problem == expected
-}
-
-test "a whole save isn't one with a stray byte anywhere in it, or after it" {
-  save = save_of(["café ⏰"]).bytes
-  (at, stray) = (each(0..=save.size), each(u8(0x80), 0xc3, 0xe2, 0xf0, 0xff))
-  expect restored(concat([save[..at], [stray], save[at..]])) fails :damaged(:not_a_save)
-}
-
-test "nor is one that ends in part of a character, unless that could be all that's wrong" {
-  start = "nestedclocks save 1\nnow 0s\nnext clock-1 timer-1\ntimer-0 on clock-0 at 1s "
-  half = "é".bytes[..1]
-  save = each(
-    concat(["nestedclocks save 1", half]),
-    concat(["nestedclocks save 1\nnow ", half]),
-    concat([start, half]),
-    concat([start, "\"caf\"", half]),
-    concat([start, "\"caf\\", half]),
-    concat([start, "\"caf\n", half]),
-    concat([start, "\"", never_utf8, "af", half]),
-    concat([start, "\"caf", never_utf8]),
-    // No character begins with these two bytes.
-    concat([start, "\"caf", [0xe0, 0x80]]),
-  )
-  expect restored(save) fails :damaged(:not_a_save)
 }
 
 const unlawful_edits: List<(Text, Text, Damage)> = [
