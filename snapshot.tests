@@ -22,7 +22,7 @@ test "any item is read back" (item: Text) {
   expect Snapshot.read(snapshot.write()) == snapshot
 }
 
-test "so is one that has every character" {
+test "an item that has every character is read back" {
   var snapshot = Snapshot.read(sample_save)
   for code in 0..=0x10_ffff {
     if Char.of(u32(code)) is some(char) { snapshot.timers[0].item.push_char(char) }

@@ -149,7 +149,7 @@ test "any time prints exactly, and no float is nearer to it than its own" (recip
   expect_nearest_float(recipe.time())
 }
 
-test "so does a time that's tiny, or that a float can barely tell from another" {
+test "a time that's tiny, or hard for a float to round, prints exactly and has the nearest float" {
   time = hard_times[each(0..hard_times.size)].time()
   expect_exact_text(time)
   expect_nearest_float(time)
@@ -164,7 +164,7 @@ test "any time is read back from its text" (recipe: Recipe) {
   expect Time.read("{time}") == time
 }
 
-test "so is a time with more digits than big reads by default, and its negative" {
+test "a time of either sign with more digits than big reads by default is read back from its text" {
   var micros = Ratio.whole(each(1, -1))
   for _ in 0..400 {
     micros = micros.mul(Ratio.of(999_999_999_999_999_989, 10.pow(18)))

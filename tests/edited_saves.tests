@@ -99,7 +99,7 @@ test "the highest counts that are accepted leave room for more ids" {
   }
 }
 
-test "a refusal can be shown to a person" {
+test "a refused save's reason can be shown to a person" {
   problems: List<RestoreProblem> = [
     :unknown_version("2"),
     :damaged(:bad_line(4)),

@@ -38,7 +38,7 @@ test "timers that pass between clocks come out at exact times" {
   ]
 }
 
-test "those times grow, though the speeds share a denominator and change between frames" {
+test "timers that pass between clocks make times grow, though speeds only change between frames" {
   times = hasted_actor(200)
   expect "{times[99]}".size > 100 and "{times[199]}".size > 200
 }

@@ -14,7 +14,7 @@ test "a restarted timer waits for its new delay, and keeps its id" {
   expect released[0].timer == buff
 }
 
-test "the new delay is on the timer's own clock, and may end sooner" {
+test "a restart's delay is on the timer's own clock, and may end sooner" {
   var timeline = Timeline<Text>.new()
   world = timeline.add_clock(timeline.real_clock, Speed.of(1, 4))
   hero = timeline.add_clock(world, Speed.of(3))
@@ -28,7 +28,7 @@ test "the new delay is on the timer's own clock, and may end sooner" {
   expect released[0].clock == hero and released[0].reading == Time.seconds(5, 4)
 }
 
-test "it counts as set at the restart, even if its due time is the same, and a save keeps that" {
+test "a timer counts as set at its restart, even if its due time is the same, and a save keeps that" {
   var timeline = Timeline<Text>.new()
   fast = timeline.add_clock(timeline.real_clock, Speed.of(2))
   a = timeline.set_timer(timeline.real_clock, 1s, "a")
@@ -74,7 +74,7 @@ test "a timer that's restarted on a paused clock waits until that's resumed" {
   expect run(edit timeline, 0s) == "t@11s" and timeline.reading(clock) == Time.of(1s)
 }
 
-test "its first id cancels it, and a negative delay is refused whether or not it's waiting" {
+test "a restarted timer's first id cancels it, and a negative delay is refused even if it's gone" {
   var timeline = Timeline<Text>.new()
   p = timeline.set_timer(timeline.real_clock, 1s, "p")
   _ = timeline.set_timer(timeline.real_clock, 1s, "q")
@@ -88,7 +88,7 @@ test "its first id cancels it, and a negative delay is refused whether or not it
   expect run(edit timeline, 5s) == "p@1s q@1s"
 }
 
-test "removing its clock returns it as if it were set at the restart, and a save keeps that" {
+test "remove_clock returns a timer as if it were set at its restart, and a save keeps that" {
   var timeline = Timeline<Text>.new()
   clock = timeline.add_clock(timeline.real_clock)
   m = timeline.set_timer(clock, 1s, "m")

@@ -26,7 +26,7 @@ test "any Duration is read back from its text" (duration: Duration) {
   expect Time.read("{Time.of(duration)}") == Time.of(duration)
 }
 
-test "text that's none of the four is refused" {
+test "text that's no id, time or speed is refused" {
   text = each("soon", "", "s", "ms", "-", "-s", "é⏰")
   expect Time.read(text) is none and Speed.read(text) is none
   expect ClockId.read(text) is none and TimerId.read(text) is none
@@ -71,7 +71,7 @@ data Spell { clock: ClockId, timer: TimerId, cast_at: Time, haste: Speed }
 
 Spell is Json
 
-test "all four can be fields of a program's own JSON" {
+test "ids, times and speeds can be fields of a program's own JSON" {
   var timeline = Timeline<Text>.new()
   clock = timeline.add_clock(timeline.real_clock)
   timer = timeline.set_timer(clock, 1s, "a")

@@ -64,7 +64,7 @@ test "text that doesn't begin by naming a version isn't a save" {
   expect restored(text) fails :damaged(:not_a_save)
 }
 
-test "other bytes that aren't UTF-8 aren't a save" {
+test "bytes that aren't UTF-8, with no cut or version to explain that, aren't a save" {
   var spoiled = copy save_of(["café ⏰"]).bytes
   spoiled[spoiled.find_bytes("café") else panic("that's the item")] = 0xff
   byte_order_mark: List<u8> = [0xff, 0xfe]
@@ -72,13 +72,13 @@ test "other bytes that aren't UTF-8 aren't a save" {
   expect restored(save) fails :damaged(:not_a_save)
 }
 
-test "a whole save isn't one with a stray byte anywhere in it, or after it" {
+test "a stray byte anywhere in a whole save, or after it, makes it not a save" {
   save = save_of(["café ⏰"]).bytes
   (at, stray) = (each(0..=save.size), each(u8(0x80), 0xc3, 0xe2, 0xf0, 0xff))
   expect restored(concat([save[..at], [stray], save[at..]])) fails :damaged(:not_a_save)
 }
 
-test "nor is one that ends in part of a character, unless that could be all that's wrong" {
+test "text that ends in part of a character isn't a save, unless that could be all that's wrong" {
   start = "nestedclocks save 1\nnow 0s\nnext clock-1 timer-1\ntimer-0 on clock-0 at 1s "
   half = "é".bytes[..1]
   save = each(

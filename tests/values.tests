@@ -44,7 +44,7 @@ test "a timer can be much further off than a Duration reaches" {
   expect run(edit timeline, 1us) == "a@85070591730234615847396907784232501249s"
 }
 
-test "a refusal can be shown to a person" {
+test "a refused call's reason can be shown to a person" {
   expect Problem.all.map(problem => "{problem}") == [
     "that clock isn't in the timeline",
     "that time has already passed",
