@@ -1,8 +1,12 @@
 # nestedclocks
 
-A tree of clocks that can each pause or run at a fractional speed, with timers on any clock released in true order. It's for games, media tools and simulations that have several kinds of time, such as a world in slow motion beneath a menu at normal speed. All times are exact fractions, so nothing drifts. The package never reads the machine's clock: you say how much time has passed.
+This package keeps a tree of clocks, each of which can pause or run at a fraction or a multiple of its parent's speed. You set timers on any of them, and the timers come out in the order of their real due times. It's for games, media tools and simulations that have several kinds of time, such as a world in slow motion beneath a menu at normal speed. All times are exact fractions, so nothing drifts. The package never reads the machine's clock: you say how much time has passed.
 
-Add it to a Stet program with `stet add PATH/TO/THIS/FOLDER local/nestedclocks`.
+## Running timers
+
+Add the package to a Stet program with `stet add PATH/TO/THIS/FOLDER local/nestedclocks`. Then make a `Timeline`, add clocks beneath its real clock, set timers on them, and let time pass a frame at a time.
+
+In this program the world runs at a quarter speed, and the hero runs three times as fast as the world. When the hero dodges, the world goes back to full speed.
 
 ```stet
 import local/nestedclocks { Speed, Time, Timeline }
@@ -30,13 +34,13 @@ dodge at 4/3s
 explosion at 2s
 ```
 
-demo/main.stet is a longer example, which also pauses, moves and removes clocks.
+`release_next` stops at each timer, so that you can act at that exact instant. If it's enough to act at the end of the frame, loop over `timeline.advance(Time.seconds(1, 60))` instead. That's the way to keep a long run fast, as Cost explains. demo/main.stet is a longer example, which also pauses, moves and removes clocks.
 
 ## Calls
 
 | On a `Timeline<Item>` | What it does |
 |-|-|
-| `now`, `real_clock` | The real time so far, and the clock at the top of the tree, which can't be changed. |
+| `now`, `real_clock` | Give the real time so far, and the clock at the top of the tree, which can't be changed. |
 | `add_clock(parent, speed)` | Adds a clock that reads zero. The speed is 1 if it's left out. |
 | `pause(clock)`, `resume(clock)` | Stops or resumes a clock and everything beneath it. |
 | `set_speed(clock, speed)` | Changes its speed from now on. |
@@ -44,17 +48,17 @@ demo/main.stet is a longer example, which also pauses, moves and removes clocks.
 | `remove_clock(clock)` | Removes it and all that's beneath it, and returns the items that were waiting there. |
 | `reading`, `speed`, `parent`, `is_paused`, `is_running` | Ask about a clock. `is_running` also looks at the clocks above it. |
 | `set_timer(clock, delay, item)` | Sets a timer for a delay on that clock, and returns its id. |
-| `set_timer_at(clock, reading, item)` | The same, for a reading of that clock. |
-| `restart(timer, delay)` | Gives a waiting timer a new delay on its own clock, counted from now. It keeps its id and its item. Returns false, and changes nothing, if it's no longer waiting. |
+| `set_timer_at(clock, reading, item)` | Sets a timer for a reading of that clock, and returns its id. |
+| `restart(timer, delay)` | Gives a waiting timer a new delay on its own clock, counted from now. It keeps its id and its item, but uses up a new timer id. Returns false, and changes nothing, if it's no longer waiting. |
 | `cancel(timer)`, `time_left(timer)` | Return its item, or what's left on its own clock. They return none if it's no longer waiting. |
 | `release_next(until)` | Runs to the next timer and returns it. If none is due by the real time `until`, it runs to there and returns none. |
 | `advance(elapsed)` | Runs for that long, and returns all the timers that came due. A change that you then make applies from the end of that time. |
-| `next_due()` | The real time of the next timer, so that you know how long to sleep. |
+| `next_due()` | Returns the real time of the next timer, so that you know how long to sleep. |
 | `save(write_item)`, `Timeline<Item>.restore(save, read_item)` | Write the whole timeline as text, and make it again from that. |
 
-A released timer is a `Due`, with its `item`, `timer`, `clock`, the clock's `reading` and the `real_time`. Timers that are due together come out in the order they were set. To repeat a timer without drift, set it again when `release_next` returns it. Other changes at that instant, like the one in the first example, can make a long run slow: see Cost.
+A released timer is a `Due`, with its `item`, `timer`, `clock`, the clock's `reading` and the `real_time`. Timers that are due together come out in the order they were set or last restarted. To repeat a timer without drift, set it again when `release_next` returns it. Other changes at that instant, like the one in the first example, can make a long run slow: see Cost.
 
-Apart from keeping its id, restarting a timer is the same as canceling it and setting it again. So it counts as set at the restart, both for ties and for `remove_clock`, even if its due time is the same. It also uses up a timer id, which never refers to a timer and counts toward a save's limit of 2^62. A negative delay is refused, whether or not the timer is waiting.
+Apart from keeping its id, restarting a timer is the same as canceling it and setting it again. So it counts as set at the restart, both for ties and for `remove_clock`, even if its due time is the same. It also uses up the next timer id, which never refers to a timer and counts toward a save's limit of 2^62. A negative delay is refused, whether or not the timer is waiting.
 
 A call that's refused fails with a `Problem`: `:no_such_clock`, `:in_the_past`, `:real_clock_is_fixed` or `:beneath_itself`. A negative delay or advance is in the past, and so is a reading or a real time that has already gone by. An id belongs to the timeline that made it, and to later copies and saves of that. Ids have no random tag, so an id from another timeline, or one that was made after the save that you restored, may be mistaken for a timeline's own.
 
@@ -119,32 +123,46 @@ A save is UTF-8 text with these lines, as in the example above.
 | `next CLOCK TIMER` | The next ids to be given out. Every id and turn in the save is lower, and neither number is above 2^62. |
 | `CLOCK beneath CLOCK speed SPEED unpaused offset TIME` | A clock and its parent. It reads its offset plus its speed times its parent's reading. With `paused` in place of `unpaused`, it reads just its offset. The real clock, `clock-0`, has no line. |
 | `TIMER on CLOCK at TIME "ITEM"` | A timer, the reading that it waits for, and its item's text as a JSON string. Its turn is the number in its id. Of timers that are due together, the lowest turn comes out first. |
-| `TIMER on CLOCK at TIME turn NUMBER "ITEM"` | A timer that has been restarted. A restart uses up the next timer id, and takes that number as the turn. No other timer has it as its id or its turn. |
+| `TIMER on CLOCK at TIME turn NUMBER "ITEM"` | A timer that has been restarted. Its turn is the number of the id that its latest restart used up. No other timer has it as its id or its turn. |
 | `end` | No line break follows it, so a save that has lost even one byte is refused. |
 
 An id is `clock-` or `timer-` and a number. A speed is a number such as `3`, `1/4` or `0.25`. A time is such a number of any length, perhaps negative, and then `s` or `ms`. Clocks and then timers are written in the order of their ids, and may be read in any order. CR LF line breaks, a byte order mark and white space after `end` are accepted.
 
 ## Cost
 
-Setting, restarting, canceling or releasing a timer, or changing a clock, takes a heap operation or two for each level of the tree above it, however much is beneath it. Advancing when nothing is due doesn't visit the clocks. In bench/main.stet, setting and releasing a million timers on 10,000 clocks takes a few seconds. In bench/restarts.stet, a million restarts take a little less than canceling and setting do, and memory doesn't grow with their number.
+### Staying fast
 
-Exact times can get long, and the calls then get steadily slower. **Times can grow whenever you act at the instant that a timer is due, or bring in new denominators some other way.** Acting is any change: setting or restarting a timer, or adding, moving, pausing, resuming or changing the speed of a clock. It builds that instant's fraction into the times that follow, even if no speed ever changes. Just setting a timer again on its own clock is safe. The other ways are to work out a delay from a timer's `real_time`, or to give ever different denominators to your speeds or frames.
+**`advance` a whole frame, and only then act on its timers.** Keep your frames and delays to fixed units, such as 1/60 s and milliseconds, and your speeds to one denominator, such as 100. Timers still come out in order, with their exact times. What you give up is acting at those times: each change takes effect at the end of the frame, up to a frame late. So a delay that you set then starts late, and a repeating timer drifts. And a timer that was due later in the same frame has already come out, even if you'd have canceled it or paused its clock.
 
-**To stay fast, `advance` a whole frame, and only then act on its timers.** Keep your frames and delays to fixed units, such as 1/60 s and milliseconds, and your speeds to one denominator, such as 100. Timers still come out in order, with their exact times. What you give up is acting at those times: each change takes effect at the end of the frame, up to a frame late. So a delay that you set then starts late, and a repeating timer drifts. And a timer that was due later in the same frame has already come out, even if you'd have canceled it or paused its clock.
+The reason is that exact times can get long, and the calls then get steadily slower. **Times can grow whenever you act at the instant that a timer is due, or bring in new denominators some other way.** Acting is any change: setting or restarting a timer, or adding, moving, pausing, resuming or changing the speed of a clock. It builds that instant's fraction into the times that follow, even if no speed ever changes. Just setting a timer again on its own clock is safe. The other ways are to work out a delay from a timer's `real_time`, or to give ever different denominators to your speeds or frames.
 
-| Game in bench/growth.stet, with 100 timers | Acting at each timer | Acting after each frame |
+**If you copy a timeline often, save and restore it after a busy moment.** A copy, as for a rollback, costs according to the most clocks and timers that the timeline has ever held, and not what it holds now. The restored timeline is quick to copy again, and your ids still work in it.
+
+**Be careful with a save that someone else wrote.** Restoring puts no limit on digits, so a save that's written to have very long times is slow, and can take memory out of proportion to its size. The time to read a fraction grows as the square of its length.
+
+### What the calls cost
+
+Setting, restarting, canceling or releasing a timer, or changing a clock, takes a heap operation or two for each level of the tree above it, however much is beneath it. Advancing when nothing is due doesn't visit the clocks. Memory doesn't grow with the number of restarts. A save has a line for each clock and waiting timer, and nothing for those that have gone.
+
+### Measurements
+
+- In bench/main.stet, setting and releasing a million timers on 10,000 clocks takes a few seconds.
+- In bench/restarts.stet, a million restarts take a little less than canceling and setting do.
+- In bench/copies.stet, with one timer waiting, 3,600 copies take a few milliseconds. After a million timers have come and gone they take 15 to 20 seconds, and after 300,000 clocks about ten.
+- In bench/saves.stet, a million timers on 10,000 clocks make 50 MB, and take about a second to save and two to restore. A chain of 5,000 clocks takes a fraction of a second, or about seven seconds if its readings have 90,000 digits.
+- A fraction with a million digits above and below takes ten seconds to read.
+
+bench/growth.stet plays three games, each with 100 timers, in both ways.
+
+| Game | Acting at each timer | Acting after each frame |
 |-|-|-|
 | Timers pass between the real clock and actors whose speeds change between frames | 10 minutes take 8 s | An hour takes 1 s |
 | Timers pass between 1,000 clocks at fixed speeds near 1 | 3 minutes take 30 s | An hour takes 2 s |
 | Each repeating timer moves a clock to another parent | 10 minutes take 13 s | An hour takes 1 s |
 
-Copying a timeline, as for a rollback, costs according to the most clocks and timers that it has ever held, and not what it holds now. In bench/copies.stet, with one timer waiting, 3,600 copies take a few milliseconds. After a million timers have come and gone they take 15 to 20 seconds, and after 300,000 clocks about ten. To make it quick to copy again, save it, restore it, and carry on with the restored timeline, in which your ids still work.
-
-A save has a line for each clock and waiting timer, and nothing for those that have gone. In bench/saves.stet, a million timers on 10,000 clocks make 50 MB, and take about a second to save and two to restore. A chain of 5,000 clocks takes a fraction of a second, or about seven seconds if its readings have 90,000 digits. Restoring puts no limit on digits, so a save that's written to have very long times is slow too, and can take memory out of proportion to its size. A fraction with a million digits above and below takes ten seconds to read, and that grows as the square of its length.
-
 ## What's proved
 
-These hold of the `Timeline` calls themselves, for a tree of any depth and any number of timers. The claims are in nestedclocks.stet, clocks.stet, timers.stet and advancing.stet, and terms.stet defines their words.
+Stet's prover shows that these rules hold of the `Timeline` calls themselves, for a tree of any depth and any number of timers. The claims are in nestedclocks.stet, clocks.stet, timers.stet and advancing.stet, and terms.stet defines their words.
 
 - **True order.** `advance` and `release_next` release each timer once, with its own item, at the exact real time that its clock reaches it. Timers on all clocks come out by that time, and ties in the order they were set or last restarted. No clock ever gets past a timer that's still waiting.
 - **Time passes as asked.** `advance` goes the whole way, and leaves nothing due on a running clock. So does `release_next` when it returns none, and it never goes past `until`. Real time never goes back.
@@ -171,12 +189,14 @@ These hold of the `Timeline` calls themselves, for a tree of any depth and any n
 
 ## What's only tested
 
-- That a program which adds the package can be released, whichever calls it makes and with its own kinds of item and time, and then answers as it did when built.
-- That a save restores, as a timeline that answers as the original would have and saves as the same text. That includes the order of restarted timers, and that the id of a clock or timer that had gone before the save isn't given out again.
-- The reason that a bad save is refused for, and that a negative reading or a count above 2^62 is refused.
-- Writing ids, times and speeds as text, and reading them back.
-- That times stay short if you only act after whole frames.
-- `float_seconds`, and printing a Time or a Speed.
-- That `==` on times and speeds agrees with their values, which needs fractions to be in lowest terms.
+The rest is checked by tests, on chosen and random inputs, and isn't proved.
+
+- **Releasing.** A program that adds the package can be released, whichever calls it makes and with its own kinds of item and time, apart from the two `must` lines above. It then answers as it did when built.
+- **Saves.** A save restores as a timeline that answers as the original would have, and that saves as the same text. Restarted timers keep their order, and the id of a clock or timer that had gone before the save isn't given out again.
+- **Bad saves.** A bad save is refused for the right reason. A save with a negative reading, or with a count above 2^62, is refused.
+- **Text.** Ids, times and speeds are printed exactly, and are read back as the same values.
+- **Short times.** Times stay short if you only act after whole frames, as Cost advises.
+- **Floats.** `float_seconds` returns the nearest float.
+- **Equality.** Two times or speeds are `==` just when their values are equal, which needs fractions to be in lowest terms.
 
 Random runs also compare all that a caller can see with a plain model that shares no code with the package (tests/model.tests), also across saves and restores. The figures under Cost are only measured.
